@@ -1,0 +1,15 @@
+# Notes
+
+## Open questions about the spec
+1. **Does "this switch serves it" mean the number or its block?** We take it to mean the number. A switch keeps its block when one customer ports away, so going by the block would send that customer's calls to a dead line. The lookup is given the whole number for this reason.
+2. **Is a routing number that arrives without the indicator "translated"?** We take it that it is, since the call then isn't queried twice on either reading. It has its own reason, so that a switch which distrusts its neighbor can tell.
+3. **Which places in the call path query?** We take the next-to-last network to be responsible, as is usual in North America. A switch before it leaves the query to it, and the terminating switch queries if nobody has.
+4. **Which lengths are valid?** The spec names no country, so the caller gives the shortest and the longest.
+
+## Rules that must always hold
+1. A call that carries a translated routing number is never queried again, whichever switch sees it.
+2. A number in a block that's closed to porting is never queried.
+3. Only a full national number of valid length is queried, and the registry gets exactly what was dialed.
+4. Deciding never changes the block table or the call.
+5. A customer who has changed carriers still gets their calls: the query isn't skipped by every switch on the path, and its answer isn't ignored.
+6. The reason that's given for a decision is true.
