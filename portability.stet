@@ -7,9 +7,84 @@ must not panic
 
 import ./numbering
 
-pub type Flaw = numbering.Flaw
-
 pub type Plan = numbering.Plan
+pub type Flaw = numbering.Flaw
 
 // Three digits each for the area code and the exchange, and four for the line.
 pub const north_america: Plan = Plan { shortest: 10, longest: 10 }
+
+// A call setup, as it reaches this switch.
+pub data Call {
+  // The national number, without a trunk prefix or a country code. Anything else, such as 911, may
+  // be passed too, and isn't queried.
+  dialed: Text,
+  // Its format differs between networks, so it isn't checked. An empty one counts as none.
+  routing_number: Text? = none,
+  // The indicator that an earlier switch has queried the registry.
+  is_translated: Bool = false,
+}
+
+// Where this switch is in the call path. The next-to-last network is responsible for the query. So
+// an originating switch is `next_to_last` if it hands the call straight to the network that holds
+// the block, and `upstream` if it hands it to a long-distance carrier.
+pub type Place = upstream | next_to_last | terminating
+
+// What the switch's own tables say about a number.
+pub data Listing {
+  // The number's exchange block is open to porting.
+  is_block_open: Bool,
+  // This switch serves the number itself. That's false of a number that has been ported away, even
+  // if the switch still holds its block.
+  is_served_here: Bool,
+}
+
+pub type Action = query(Text) | route_as_dialed | route_to(Text)
+
+pub type Reason =
+  | already_translated
+  | routing_number_without_indicator
+  | found_not_ported
+  | not_national(Flaw)
+  | block_closed
+  | served_here
+  | left_to_later_switch
+  | responsible_for_query
+  | arrived_unqueried
+
+pub data Decision { action: Action, reason: Reason }
+
+// Decides what this switch should do with a call. It calls look_up at most once, with the dialed
+// number, and only if that's a full national number that nobody has queried. It fails only if
+// look_up does.
+pub fn decide<E>(
+  call: Call,
+  place: Place,
+  plan: Plan,
+  look_up: readonly fn(Str) -> Listing fails E,
+) -> Decision fails E {
+  if call.routing_number is some(number) and not number.is_empty() {
+    return Decision {
+      action: :route_to(number),
+      reason: if call.is_translated {
+        :already_translated
+      } else {
+        :routing_number_without_indicator
+      },
+    }
+  }
+
+  if call.is_translated { return as_dialed(:found_not_ported) }
+  if plan.find_flaw(call.dialed) is some(flaw) { return as_dialed(:not_national(flaw)) }
+
+  listing = look_up(call.dialed)
+  if not listing.is_block_open { return as_dialed(:block_closed) }
+  if listing.is_served_here { return as_dialed(:served_here) }
+
+  match place {
+    :upstream => as_dialed(:left_to_later_switch)
+    :next_to_last => Decision { action: :query(call.dialed), reason: :responsible_for_query }
+    :terminating => Decision { action: :query(call.dialed), reason: :arrived_unqueried }
+  }
+}
+
+fn as_dialed(reason: Reason) -> Decision { Decision { action: :route_as_dialed, reason } }

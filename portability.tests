@@ -1,0 +1,96 @@
+const number = "2125550123"
+const routing_number = "6465550000"
+
+const elsewhere = Listing { is_block_open: true, is_served_here: false }
+
+fn each_listing() -> Listing {
+  Listing { is_block_open: each(false, true), is_served_here: each(false, true) }
+}
+
+fn outcome(call: Call, place: Place, listing: Listing) -> (Action, Reason) {
+  decision = decide(call, place, north_america, _ => listing)
+  (decision.action, decision.reason)
+}
+
+test "a number that may have moved is queried by the next-to-last switch, or else by the last" {
+  call = Call { dialed: number }
+  expect outcome(call, :upstream, elsewhere) == (:route_as_dialed, :left_to_later_switch)
+  expect outcome(call, :next_to_last, elsewhere) == (:query(number), :responsible_for_query)
+  expect outcome(call, :terminating, elsewhere) == (:query(number), :arrived_unqueried)
+}
+
+test "a translated call goes to its routing number, whatever the switch and its tables" {
+  call = Call { dialed: each(number, "911", ""), routing_number, is_translated: true }
+  expect outcome(call, each(Place.all), each_listing())
+    == (:route_to(routing_number), :already_translated)
+}
+
+test "a routing number is followed even without the indicator" {
+  expect outcome(Call { dialed: number, routing_number }, each(Place.all), each_listing())
+    == (:route_to(routing_number), :routing_number_without_indicator)
+}
+
+test "a routing number needn't look like a national number" {
+  call = Call { dialed: number, routing_number: "D123", is_translated: true }
+  expect outcome(call, :next_to_last, elsewhere) == (:route_to("D123"), :already_translated)
+}
+
+test "a number that was found not to be ported isn't queried again" {
+  call = Call { dialed: number, routing_number: each(none, some("")), is_translated: true }
+  expect outcome(call, each(Place.all), each_listing()) == (:route_as_dialed, :found_not_ported)
+}
+
+test "an empty routing number doesn't stop a query" {
+  expect outcome(Call { dialed: number, routing_number: "" }, :next_to_last, elsewhere)
+    == (:query(number), :responsible_for_query)
+}
+
+test "a number in a closed block isn't queried" {
+  listing = Listing { is_block_open: false, is_served_here: each(false, true) }
+  expect outcome(Call { dialed: number }, each(Place.all), listing)
+    == (:route_as_dialed, :block_closed)
+}
+
+test "a number that this switch serves isn't queried" {
+  listing = Listing { is_block_open: true, is_served_here: true }
+  expect outcome(Call { dialed: number }, each(Place.all), listing)
+    == (:route_as_dialed, :served_here)
+}
+
+test "what isn't a full national number is routed as dialed, and is never tidied into one" {
+  (dialed, flaw) = each(
+    ("", Flaw.too_short),
+    ("911", Flaw.too_short),
+    ("5550123", Flaw.too_short),
+    ("12125550123", Flaw.too_long),
+    ("+12125550123", Flaw.not_digits),
+    ("212-555-0123", Flaw.not_digits),
+  )
+
+  expect outcome(Call { dialed }, each(Place.all), each_listing())
+    == (:route_as_dialed, :not_national(flaw))
+}
+
+test "another country's plan queries its own lengths, and keeps a leading zero" {
+  plan = Plan { shortest: 6, longest: 11 }
+  dialed = each("061234", "06123456789")
+  expect decide(Call { dialed }, :next_to_last, plan, _ => elsewhere).action == :query(dialed)
+}
+
+data TableDown {}
+
+fn broken_lookup(_number: Str) -> Listing { fail TableDown {} }
+
+test "a lookup's failure reaches the caller, and no answer is guessed" {
+  expect decide(
+    Call { dialed: number },
+    each(Place.all),
+    north_america,
+    broken_lookup,
+  ) fails TableDown {}
+}
+
+test "emergency calls and translated calls get through while the tables are down" {
+  call = each(Call { dialed: "911" }, Call { dialed: number, is_translated: true })
+  expect decide(call, each(Place.all), north_america, broken_lookup).action == :route_as_dialed
+}
