@@ -62,6 +62,29 @@ pub fn decide<E>(
   plan: Plan,
   look_up: readonly fn(Str) -> Listing fails E,
 ) -> Decision fails E {
+  // The rules that depend on the lookup's answer are in proved.stet.
+
+  // A call that carries a routing number goes there, so it's never queried again.
+  claim if call.routing_number is some(number) and number != "" {
+    succeeds and result.action == :route_to(number)
+  }
+
+  // Nor is one whose query found no routing number.
+  claim if call.is_translated { succeeds and result.action is not :query(_) }
+
+  // The registry gets exactly what was dialed, and that's a full national number.
+  claim if succeeds and result.action is :query(number) {
+    number == call.dialed and plan.is_national(number)
+  }
+
+  // No call is sent to a blank number, or to one that it didn't carry.
+  claim if succeeds and result.action is :route_to(number) {
+    number != "" and call.routing_number == number
+  }
+
+  // A call such as 911 is never held up by the lookup.
+  claim if not plan.is_national(call.dialed) { succeeds }
+
   if call.routing_number is some(number) and not number.is_empty() {
     return Decision {
       action: :route_to(number),
