@@ -24,6 +24,15 @@ pub data Call {
   is_translated: Bool = false,
 }
 
+// Attaches the registry's answer, which is none if the number isn't ported. Pass the call on like
+// this, so that no later switch pays for the same answer.
+pub fn Call.record_answer(edit self, take routing_number: Text?) {
+  claim @is_translated and @routing_number == old routing_number and @dialed == old @dialed
+
+  @routing_number = routing_number
+  @is_translated = true
+}
+
 // Where this switch is in the call path. The next-to-last network is responsible for the query. So
 // an originating switch is `next_to_last` if it hands the call straight to the network that holds
 // the block, and `upstream` if it hands it to a long-distance carrier.

@@ -40,6 +40,16 @@ test "a number that was found not to be ported isn't queried again" {
   expect outcome(call, each(Place.all), each_listing()) == (:route_as_dialed, :found_not_ported)
 }
 
+test "once the registry's answer is recorded, every switch follows it" {
+  (answer, action) =
+    each<(Text?, Action)>((routing_number, :route_to(routing_number)), (none, :route_as_dialed))
+
+  var call = Call { dialed: number }
+  call.record_answer(answer)
+  expect call.dialed == number
+  expect decide(call, each(Place.all), north_america, _ => elsewhere).action == action
+}
+
 test "an empty routing number doesn't stop a query" {
   expect outcome(Call { dialed: number, routing_number: "" }, :next_to_last, elsewhere)
     == (:query(number), :responsible_for_query)

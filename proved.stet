@@ -1,5 +1,6 @@
-// Proves the rules that depend on what the lookup says. The package's users can't import this file.
-import ./portability { Call, Decision, Listing, Place, Plan }
+// Proves the rules that depend on what the lookup says, and those about a whole call path. The
+// package's users can't import this file.
+import ./portability { Action, Call, Decision, Listing, Place, Plan }
 
 // Stands for any lookup. It may give any answer or fail, and needn't do the same twice.
 pub port Tables {
@@ -60,4 +61,52 @@ pub fn decide_by_tables(call: Call, place: Place, plan: Plan) -> Decision {
 
 spec fn is_unqueried(call: Call) -> Bool {
   not call.is_translated and (call.routing_number is none or call.routing_number == "")
+}
+
+// Switches needn't agree about a number, and may come in any order.
+pub data Switch { place: Place, listing: Listing }
+
+pub data Journey { queries: Size, last_action: Action }
+
+// Passes a call along a path. A switch that's told to query records the registry's answer, and then
+// decides again.
+pub fn carry(first_call: Call, path: [Switch], plan: Plan, answer: Text?) -> Journey {
+  spec is_new = is_unqueried(first_call) and plan.is_national(first_call.dialed)
+
+  // Nobody pays twice for one call, and the call ends up routed.
+  claim result.queries <= 1
+  claim result.last_action is not :query(_)
+
+  // A customer who has changed carriers still gets their calls.
+  claim if is_new and path.any(must_ask) and answer is some(number) and number != "" {
+    result.last_action == :route_to(number)
+  }
+
+  var call = copy first_call, journey = Journey { queries: 0, last_action: :route_as_dialed }
+  for at, switch in path {
+    invariant journey.queries <= 1 and journey.last_action is not :query(_)
+    invariant if journey.queries == 0 { call == first_call } else { call.is_translated }
+    invariant if is_new and path[..at].any(must_ask) { journey.queries == 1 }
+    invariant if journey.queries == 1 and answer is some(number) and number != "" {
+      call.routing_number == number and journey.last_action == :route_to(number)
+    }
+
+    journey.last_action = switch.action_for(call, plan)
+    if journey.last_action is :query(_) {
+      journey.queries += 1
+      call.record_answer(answer)
+      journey.last_action = switch.action_for(call, plan)
+    }
+  }
+
+  journey
+}
+
+fn Switch.action_for(self, call: Call, plan: Plan) -> Action {
+  portability.decide(call, @place, plan, _ => @listing).action
+}
+
+// Whether this is one of the last two switches, and its tables say that the number may have moved.
+spec fn must_ask(switch: Switch) -> Bool {
+  switch.place != :upstream and switch.listing.is_block_open and not switch.listing.is_served_here
 }
