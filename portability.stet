@@ -49,6 +49,16 @@ pub data Listing {
 
 pub type Action = query(Text) | route_as_dialed | route_to(Text)
 
+Action is Shown {
+  fn text(self) -> Text {
+    match self {
+      :query(number) => "query {number}"
+      :route_as_dialed => "route as dialed"
+      :route_to(routing_number) => "route to {routing_number}"
+    }
+  }
+}
+
 pub type Reason =
   | already_translated
   | routing_number_without_indicator
@@ -60,7 +70,29 @@ pub type Reason =
   | responsible_for_query
   | arrived_unqueried
 
+Reason is Shown {
+  fn text(self) -> Text {
+    match self {
+      :already_translated => "the call is already translated"
+      :routing_number_without_indicator => "a routing number came without the indicator"
+      :found_not_ported => "a query found that the number isn't ported"
+      :not_national(:not_digits) => "the number isn't all digits"
+      :not_national(:too_short) => "the number is shorter than a national number"
+      :not_national(:too_long) => "the number is longer than a national number"
+      :block_closed => "the block is closed to porting"
+      :served_here => "this switch serves the number"
+      :left_to_later_switch => "a later switch is responsible for the query"
+      :responsible_for_query => "this switch is responsible for the query"
+      :arrived_unqueried => "the call reached its last switch without a query"
+    }
+  }
+}
+
 pub data Decision { action: Action, reason: Reason }
+
+Decision is Shown {
+  fn text(self) -> Text { "{@action}, because {@reason}" }
+}
 
 // Decides what this switch should do with a call. It calls look_up at most once, with the dialed
 // number, and only if that's a full national number that nobody has queried. It fails only if

@@ -104,3 +104,30 @@ test "emergency calls and translated calls get through while the tables are down
   call = each(Call { dialed: "911" }, Call { dialed: number, is_translated: true })
   expect decide(call, each(Place.all), north_america, broken_lookup).action == :route_as_dialed
 }
+
+test "a decision prints as its action and its reason" {
+  (call, text) = each(
+    (
+      Call { dialed: number },
+      "query 2125550123, because the call reached its last switch without a query",
+    ),
+    (
+      Call { dialed: number, routing_number },
+      "route to 6465550000, because a routing number came without the indicator",
+    ),
+    (Call { dialed: "*67" }, "route as dialed, because the number isn't all digits"),
+    (
+      Call { dialed: "911" },
+      "route as dialed, because the number is shorter than a national number",
+    ),
+    (
+      Call { dialed: "12125550123" },
+      "route as dialed, because the number is longer than a national number",
+    ),
+  )
+
+  decision = decide(call, :terminating, north_america, _ => elsewhere)
+  expect "{decision}" == text
+}
+
+expect "{Reason.served_here}" == "this switch serves the number"

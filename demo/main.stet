@@ -19,7 +19,7 @@ fn Switch.decide(self, call: Call) -> Decision {
 
 fn Switch.handle(self, edit call: Call) {
   decision = @decide(call)
-  Console.print("  {@name}: {decision.action}, because {decision.reason}")
+  Console.print("  {@name}: {decision}")
   if decision.action is :query(number) {
     call.record_answer(registry.get(number))
     @handle(edit call)  // This time it's routed, since a recorded answer stops any other query.
