@@ -21,8 +21,9 @@ fn Switch.handle(self, edit call: Call) {
   decision = @decide(call)
   Console.print("  {@name}: {decision}")
   if decision.action is :query(number) {
+    // With the answer recorded, the second decision is always a route.
     call.record_answer(registry.get(number))
-    @handle(edit call)  // This time it's routed, since a recorded answer stops any other query.
+    Console.print("  {@name}: {@decide(call)}")
   }
 }
 
