@@ -13,3 +13,6 @@
 4. Deciding never changes the block table or the call.
 5. A customer who has changed carriers still gets their calls: the query isn't skipped by every switch on the path, and its answer isn't ignored.
 6. The reason that's given for a decision is true.
+
+## Other rules
+- A switch that gets its own routing number is told to route to it, like any other. Recognizing that number, and ringing the dialed line, is the switch's job.
