@@ -1,3 +1,6 @@
+import sim
+import tasks
+
 const ten_digits = Plan { shortest: 10, longest: 10 }
 
 expect ten_digits.find_flaw("2125550123") is none
@@ -17,4 +20,13 @@ test "a plan with several lengths takes each of them, and no other" {
 test "the right length isn't enough" {
   dialed = each("+212555012", "*672125550", "212 555012", "212555012/", "212555012:", "٢١٢٥٥")
   expect ten_digits.find_flaw(dialed) == :not_digits
+}
+
+test "making a plan with no valid length, or with a length below one, panics" {
+  (shortest, longest) = each((10, 9), (1, 0), (0, 0), (0, 10), (-1, 10))
+  sim.allow_panics(1)
+  expect tasks.isolated(() => Plan { shortest, longest }) fails tasks.StopReport {
+    reason: :panic,
+    ..,
+  }
 }

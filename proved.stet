@@ -1,6 +1,22 @@
-// Proves the rules that depend on what the lookup says, and those about a whole call path. The
-// package's users can't import this file.
+// Proves the rules about plans, those that depend on what the lookup says, and those about a whole
+// call path. The package's users can't import this file.
 import ./portability { Action, Call, Decision, Listing, Place, Plan }
+
+// No plan takes an empty number for a national one, or has no valid length at all, which would
+// leave every ported number without its calls.
+pub proof fn every_plan_is_usable(plan: Plan) {
+  claim 1 <= plan.shortest <= plan.longest
+  claim not plan.is_national("")
+}
+
+// Any other lengths make a plan.
+pub fn make_plan(shortest: Int, longest: Int) -> Plan {
+  proved require 1 <= shortest <= longest
+
+  claim never panics
+
+  Plan { shortest, longest }
+}
 
 // Stands for any lookup. It may give any answer or fail, and needn't do the same twice.
 pub port Tables {
