@@ -76,8 +76,10 @@ pub fn decide_by_tables(call: Call, place: Place, plan: Plan) -> Decision {
 }
 
 spec fn is_unqueried(call: Call) -> Bool {
-  not call.is_translated and (call.routing_number is none or call.routing_number == "")
+  not call.is_translated and is_absent(call.routing_number)
 }
+
+spec fn is_absent(routing_number: Text?) -> Bool { routing_number is none or routing_number == "" }
 
 // Switches needn't agree about a number, and may come in any order.
 pub data Switch { place: Place, listing: Listing }
@@ -93,18 +95,43 @@ pub fn carry(first_call: Call, path: [Switch], plan: Plan, answer: Text?) -> Jou
   claim result.queries <= 1
   claim result.last_action is not :query(_)
 
+  // Nobody pays at all for a call that arrives translated, or one that no switch has to ask about.
+  claim if not is_unqueried(first_call) { result.queries == 0 }
+  claim (result.queries == 1) == (is_new and path.any(must_ask))
+
   // A customer who has changed carriers still gets their calls.
   claim if is_new and path.any(must_ask) and answer is some(number) and number != "" {
     result.last_action == :route_to(number)
   }
 
+  // So does one who hasn't. Their calls are never sent anywhere else.
+  claim if is_absent(first_call.routing_number) and is_absent(answer) {
+    result.last_action == :route_as_dialed
+  }
+
+  // A call that arrives with a routing number ends up there, whatever the registry would say.
+  claim if first_call.routing_number is some(number) and number != "" and not path.is_empty() {
+    result.last_action == :route_to(number)
+  }
+
+  // Any other call that isn't queried goes where it was dialed.
+  claim if is_absent(first_call.routing_number) and result.queries == 0 {
+    result.last_action == :route_as_dialed
+  }
+
   var call = copy first_call, journey = Journey { queries: 0, last_action: :route_as_dialed }
   for at, switch in path {
-    invariant journey.queries <= 1 and journey.last_action is not :query(_)
-    invariant if journey.queries == 0 { call == first_call } else { call.is_translated }
-    invariant if is_new and path[..at].any(must_ask) { journey.queries == 1 }
-    invariant if journey.queries == 1 and answer is some(number) and number != "" {
-      call.routing_number == number and journey.last_action == :route_to(number)
+    invariant journey.queries == if is_new and path[..at].any(must_ask) { 1 } else { 0 }
+    invariant if journey.queries == 0 {
+      call == first_call
+    } else {
+      call.is_translated and call.routing_number == answer
+    }
+
+    invariant if at > 0 and call.routing_number is some(number) and number != "" {
+      journey.last_action == :route_to(number)
+    } else {
+      journey.last_action == :route_as_dialed
     }
 
     journey.last_action = switch.action_for(call, plan)

@@ -19,3 +19,20 @@ test "the terminating switch rescues a call that a switch with stale tables didn
   expect carry(call, path, north_america, "6465550000")
     == Journey { queries: 1, last_action: :route_to("6465550000") }
 }
+
+test "a call that arrives translated costs no query, and ignores what the registry would say" {
+  (routing_number, is_translated, last_action) = each<(Text?, Bool, Action)>(
+    ("7185550000", true, :route_to("7185550000")),
+    ("7185550000", false, :route_to("7185550000")),
+    (none, true, :route_as_dialed),
+  )
+
+  path = [switch_at(:next_to_last), switch_at(:terminating)]
+  expect carry(Call { ..call, routing_number, is_translated }, path, north_america, "6465550000")
+    == Journey { queries: 0, last_action }
+}
+
+test "a blank answer from the registry means that the number isn't ported" {
+  expect carry(call, [switch_at(:next_to_last), switch_at(:terminating)], north_america, "")
+    == Journey { queries: 1, last_action: :route_as_dialed }
+}
