@@ -123,8 +123,8 @@ pub fn decide<E>(
     number != "" and call.routing_number == number
   }
 
-  // A call such as 911 is never held up by the lookup.
-  claim if not plan.is_national(call.dialed) { succeeds }
+  // A call such as 911 is never held up by the lookup, or by a query.
+  claim if not plan.is_national(call.dialed) { succeeds and result.action is not :query(_) }
 
   if call.routing_number is some(number) and not number.is_empty() {
     return Decision {

@@ -33,6 +33,11 @@ pub fn decide_by_tables(call: Call, place: Place, plan: Plan) -> Decision {
   claim before Tables.look_up(number) { number == call.dialed }
   claim fails == (Tables.look_up failed _)
 
+  // An emergency call goes straight through, even if the tables would fail or never answer.
+  claim if call.dialed == "911" and is_absent(call.routing_number) and plan.shortest > 3 {
+    Tables.look_up never called and succeeds and result.action == :route_as_dialed
+  }
+
   // A number in a closed block is never queried.
   claim if succeeds and result.action is :query(_) {
     last Tables.look_up returned listing and listing.is_block_open
