@@ -36,7 +36,8 @@ test "a routing number needn't look like a national number" {
 }
 
 test "a number that was found not to be ported isn't queried again" {
-  call = Call { dialed: number, routing_number: each(none, some("")), is_translated: true }
+  dialed = each(number, "911")
+  call = Call { dialed, routing_number: each(none, some("")), is_translated: true }
   expect outcome(call, each(Place.all), each_listing()) == (:route_as_dialed, :found_not_ported)
 }
 

@@ -53,19 +53,23 @@ pub fn decide_by_tables(call: Call, place: Place, plan: Plan) -> Decision {
         })
   }
 
-  // The reason is true, and fits the action.
+  // The reason is true, and fits the action. If several are true, it's the first in README.md's
+  // table.
   claim if succeeds {
     match result.reason {
       :already_translated => result.action is :route_to(_) and call.is_translated
       :routing_number_without_indicator => result.action is :route_to(_) and not call.is_translated
-      :found_not_ported => result.action is :route_as_dialed and call.is_translated
-      :not_national(flaw) =>
-        result.action is :route_as_dialed and plan.find_flaw(call.dialed) == flaw
+      :found_not_ported =>
+        result.action is :route_as_dialed and call.is_translated and is_absent(call.routing_number)
+      :not_national(flaw) => result.action is :route_as_dialed
+        and is_unqueried(call)
+        and plan.find_flaw(call.dialed) == flaw
       :block_closed => result.action is :route_as_dialed
         and last Tables.look_up returned listing
         and not listing.is_block_open
       :served_here => result.action is :route_as_dialed
         and last Tables.look_up returned listing
+        and listing.is_block_open
         and listing.is_served_here
       :left_to_later_switch => result.action is :route_as_dialed
         and place == :upstream
