@@ -4,6 +4,7 @@ pub module
 
 must be proved
 must not panic
+must terminate
 
 import ./numbering
 
@@ -12,6 +13,10 @@ pub type Flaw = numbering.Flaw
 
 // Three digits each for the area code and the exchange, and four for the line.
 pub const north_america: Plan = Plan { shortest: 10, longest: 10 }
+
+claim every dialed: Text {
+  north_america.is_national(dialed) == (dialed.size == 10 and numbering.is_all_digits(dialed))
+}
 
 // A call setup, as it reaches this switch.
 pub data Call {

@@ -1,5 +1,8 @@
 // Proves the rules about plans, those that depend on what the lookup says, and those about a whole
 // call path. The package's users can't import this file.
+
+must be proved
+
 import ./portability { Action, Call, Decision, Listing, Place, Plan }
 
 // No plan takes an empty number for a national one, or has no valid length at all, which would
@@ -11,7 +14,7 @@ pub proof fn every_plan_is_usable(plan: Plan) {
 
 // Any other lengths make a plan.
 pub fn make_plan(shortest: Int, longest: Int) -> Plan {
-  proved require 1 <= shortest <= longest
+  require 1 <= shortest <= longest
 
   claim never panics
 
