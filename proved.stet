@@ -140,6 +140,7 @@ pub fn carry(first_call: Call, path: [Switch], plan: Plan, answer: Text?) -> Jou
       call.is_translated and call.routing_number == answer
     }
 
+    // Each switch routes the call by what it carries as it leaves.
     invariant if at > 0 and call.routing_number is some(number) and number != "" {
       journey.last_action == :route_to(number)
     } else {
