@@ -13,6 +13,9 @@
 4. Deciding never changes the block table or the call.
 5. A customer who has changed carriers still gets their calls: the query isn't skipped by every switch on the path, and its answer isn't ignored.
 6. The reason that's given for a decision is true.
+7. A customer who hasn't changed carriers still gets their calls, which are routed as dialed.
+8. What isn't a full national number, such as 911, is never held up by the lookup or by a query.
+9. A plan has at least one valid length, and none below one.
 
 ## Other rules
 - A switch that gets its own routing number is told to route to it, like any other. Recognizing that number, and ringing the dialed line, is the switch's job.

@@ -56,12 +56,21 @@ An empty routing number counts as none. Any other is passed on as it came, since
 For every call, place and plan, and whatever the lookup answers:
 - A call that carries a routing number or the indicator is never queried. If it carries a routing number, it's routed there.
 - A number is never queried if the lookup says that its block is closed.
-- A query holds exactly the dialed number, which is all digits and has a length that the plan allows.
-- A switch is told to query in just the cases of the table's last two rows, and the reason that it's given is always true.
-- The lookup is called at most once, with the dialed number, and only if none of the first four rows fits. So 911 and translated calls get through while your tables are down.
-- On a path of any length, a call is queried at most once, as long as the switch that queries records the answer and each switch passes the call on. A new call to a ported number ends up with the registry's routing number, as long as some switch that isn't `:upstream` finds the block open and doesn't serve the number.
-- The package's own code never panics. Your lookup still can.
+- A query holds exactly the dialed number, which is all digits and has a length that the plan allows. With `north_america`, that's ten digits.
+- The action and the reason are those of the first row of the table that fits.
+- The lookup is called at most once, with the dialed number, and only if none of the first four rows fits. `decide` fails just when the lookup does. So translated calls get through while your tables are down, and so does 911, as long as the plan's `shortest` is more than 3.
+- Every `Plan` has `1 <= shortest <= longest`, and any such lengths make one.
+- The package's own code never panics or loops forever, apart from refusing a bad `Plan` (below). Your lookup still can.
 
-The compiler checks that deciding changes nothing: `decide` only reads the call, and a lookup that would edit your tables or write to the outside world doesn't compile. A lookup may log.
+On a path of any length, even if the switches' tables disagree:
+- A call is queried at most once, and not at all if it arrives with a routing number or the indicator.
+- A new call to a full national number is queried just when some switch that isn't `:upstream` finds the block open and doesn't serve the number. It then ends up with the registry's routing number, or is routed as dialed if the registry says that the number isn't ported.
+- A call that isn't queried ends up with the routing number that it arrived with, or is routed as dialed if it had none.
 
-Only tested: that `north_america` means ten digits, which reason is given when several are true, how a decision prints, and the demo. Checked at run time: a `Plan` needs `1 <= shortest <= longest`, and making any other panics, so test lengths that come from a configuration file first.
+**Where the proofs stop.** They take your lookup and the registry at their word. Those about a path assume that the switches share one plan, that every lookup and the query get an answer, and that the switch that queries calls `record_answer` and each switch passes the call on. Sending the query and routing the call are your code's jobs.
+
+**Checked by the compiler.** Deciding changes nothing: `decide` only reads the call, and a lookup that would edit your tables or the call, or write a file, doesn't compile. A lookup may read a file, log and print. test/read_only_lookup.sh tries each of these, under `stet test --scripts`.
+
+**Checked at run time.** Making a `Plan` without `1 <= shortest <= longest` panics, so test lengths that come from a configuration file first.
+
+**Only tested.** That the failure which reaches you is the lookup's own, how a decision prints, and the demo.
