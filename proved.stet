@@ -3,6 +3,9 @@
 
 must be proved
 
+// This refuses a `require` in the package, which its own `must not panic` would leave to callers.
+must not panic
+
 import ./portability { Action, Call, Decision, Listing, Place, Plan }
 
 // No plan takes an empty number for a national one, or has no valid length at all, which would
@@ -19,6 +22,21 @@ pub fn make_plan(shortest: Int, longest: Int) -> Plan {
   claim never panics
 
   Plan { shortest, longest }
+}
+
+// Whatever arrives makes a call, and any answer can be recorded on it. The other claims are about
+// every Call, so they wouldn't notice if some setups could no longer be one.
+pub fn make_answered_call(
+  dialed: Str,
+  routing_number: Text?,
+  is_translated: Bool,
+  answer: Text?,
+) -> Call {
+  claim never panics
+
+  var call = Call { dialed, routing_number, is_translated }
+  call.record_answer(answer)
+  call
 }
 
 // Stands for any lookup. It may give any answer or fail, and needn't do the same twice.
