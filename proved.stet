@@ -46,7 +46,8 @@ pub port Tables {
 
 pub data TablesDown {}
 
-pub fn decide_by_tables(call: Call, place: Place, plan: Plan) -> Decision {
+// The `uses` list shows that deciding has no effect of its own, beyond asking the tables.
+pub fn decide_by_tables(call: Call, place: Place, plan: Plan) -> Decision uses Tables {
   spec needs_lookup = is_unqueried(call) and plan.is_national(call.dialed)
 
   // The tables are asked once if their answer matters, and only about the dialed number.
