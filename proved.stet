@@ -112,15 +112,15 @@ spec fn is_unqueried(call: Call) -> Bool {
 
 spec fn is_absent(routing_number: Text?) -> Bool { routing_number is none or routing_number == "" }
 
-// Switches needn't agree about a number, and may come in any order.
-pub data Switch { place: Place, listing: Listing }
+// Switches needn't agree about a number or about its valid lengths, and may come in any order.
+pub data Switch { place: Place, plan: Plan, listing: Listing }
 
 pub data Journey { queries: Size, last_action: Action }
 
 // Passes a call along a path. A switch that's told to query records the registry's answer, and then
 // decides again.
-pub fn carry(first_call: Call, path: [Switch], plan: Plan, answer: Text?) -> Journey {
-  spec is_new = is_unqueried(first_call) and plan.is_national(first_call.dialed)
+pub fn carry(first_call: Call, path: [Switch], answer: Text?) -> Journey {
+  spec needs_query = is_due(first_call, path)
 
   // Nobody pays twice for one call, and the call ends up routed.
   claim result.queries <= 1
@@ -128,10 +128,10 @@ pub fn carry(first_call: Call, path: [Switch], plan: Plan, answer: Text?) -> Jou
 
   // Nobody pays at all for a call that arrives translated, or one that no switch has to ask about.
   claim if not is_unqueried(first_call) { result.queries == 0 }
-  claim (result.queries == 1) == (is_new and path.any(must_ask))
+  claim (result.queries == 1) == needs_query
 
   // A customer who has changed carriers still gets their calls.
-  claim if is_new and path.any(must_ask) and answer is some(number) and number != "" {
+  claim if needs_query and answer is some(number) and number != "" {
     result.last_action == :route_to(number)
   }
 
@@ -152,7 +152,7 @@ pub fn carry(first_call: Call, path: [Switch], plan: Plan, answer: Text?) -> Jou
 
   var call = copy first_call, journey = Journey { queries: 0, last_action: :route_as_dialed }
   for at, switch in path {
-    invariant journey.queries == if is_new and path[..at].any(must_ask) { 1 } else { 0 }
+    invariant journey.queries == if is_due(first_call, path[..at]) { 1 } else { 0 }
     invariant if journey.queries == 0 {
       call == first_call
     } else {
@@ -166,22 +166,31 @@ pub fn carry(first_call: Call, path: [Switch], plan: Plan, answer: Text?) -> Jou
       journey.last_action == :route_as_dialed
     }
 
-    journey.last_action = switch.action_for(call, plan)
+    journey.last_action = switch.action_for(call)
     if journey.last_action is :query(_) {
       journey.queries += 1
       call.record_answer(answer)
-      journey.last_action = switch.action_for(call, plan)
+      journey.last_action = switch.action_for(call)
     }
   }
 
   journey
 }
 
-fn Switch.action_for(self, call: Call, plan: Plan) -> Action {
-  portability.decide(call, @place, plan, _ => @listing).action
+fn Switch.action_for(self, call: Call) -> Action {
+  portability.decide(call, @place, @plan, _ => @listing).action
 }
 
-// Whether this is one of the last two switches, and its tables say that the number may have moved.
-spec fn must_ask(switch: Switch) -> Bool {
-  switch.place != :upstream and switch.listing.is_block_open and not switch.listing.is_served_here
+// Whether nobody has queried the call, and some switch on the path has to.
+spec fn is_due(call: Call, path: [Switch]) -> Bool {
+  is_unqueried(call) and path.any(switch => must_ask(switch, call.dialed))
+}
+
+// Whether this is one of the last two switches, and by its plan and its tables the number is a
+// national one that may have moved.
+spec fn must_ask(switch: Switch, dialed: Str) -> Bool {
+  switch.place != :upstream
+    and switch.plan.is_national(dialed)
+    and switch.listing.is_block_open
+    and not switch.listing.is_served_here
 }
