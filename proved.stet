@@ -113,25 +113,34 @@ spec fn is_unqueried(call: Call) -> Bool {
 spec fn is_absent(routing_number: Text?) -> Bool { routing_number is none or routing_number == "" }
 
 // Switches needn't agree about a number or about its valid lengths, and may come in any order.
-pub data Switch { place: Place, plan: Plan, listing: Listing }
+pub data Switch {
+  place: Place,
+  plan: Plan,
+  // It's none if the switch's tables are down.
+  listing: Listing?,
+  // If the switch queries, the registry answers.
+  gets_answer: Bool,
+}
 
-pub data Journey { queries: Size, last_action: Action }
+pub data Journey { answered_queries: Size, last_action: Action }
 
 // Passes a call along a path. A switch that's told to query records the registry's answer, and then
-// decides again.
+// decides again. One whose tables are down, or that gets no answer, passes the call on as it came.
 pub fn carry(first_call: Call, path: [Switch], answer: Text?) -> Journey {
-  spec needs_query = is_due(first_call, path)
+  spec is_answered = can_be_answered(first_call, path)
 
-  // Nobody pays twice for one call, and the call ends up routed.
-  claim result.queries <= 1
+  // Nobody pays twice for an answer, and the call ends up routed. Since any switch may get an
+  // answer, none queries after the first that does.
+  claim result.answered_queries <= 1
   claim result.last_action is not :query(_)
 
   // Nobody pays at all for a call that arrives translated, or one that no switch has to ask about.
-  claim if not is_unqueried(first_call) { result.queries == 0 }
-  claim (result.queries == 1) == needs_query
+  // A switch that fails doesn't stop a later one from asking.
+  claim if not is_unqueried(first_call) { result.answered_queries == 0 }
+  claim (result.answered_queries == 1) == is_answered
 
   // A customer who has changed carriers still gets their calls.
-  claim if needs_query and answer is some(number) and number != "" {
+  claim if is_answered and answer is some(number) and number != "" {
     result.last_action == :route_to(number)
   }
 
@@ -145,15 +154,17 @@ pub fn carry(first_call: Call, path: [Switch], answer: Text?) -> Journey {
     result.last_action == :route_to(number)
   }
 
-  // Any other call that isn't queried goes where it was dialed.
-  claim if is_absent(first_call.routing_number) and result.queries == 0 {
+  // Any other call that gets no answer goes where it was dialed.
+  claim if is_absent(first_call.routing_number) and result.answered_queries == 0 {
     result.last_action == :route_as_dialed
   }
 
-  var call = copy first_call, journey = Journey { queries: 0, last_action: :route_as_dialed }
+  var call = copy first_call
+  var journey = Journey { answered_queries: 0, last_action: :route_as_dialed }
   for at, switch in path {
-    invariant journey.queries == if is_due(first_call, path[..at]) { 1 } else { 0 }
-    invariant if journey.queries == 0 {
+    invariant journey.answered_queries
+      == if can_be_answered(first_call, path[..at]) { 1 } else { 0 }
+    invariant if journey.answered_queries == 0 {
       call == first_call
     } else {
       call.is_translated and call.routing_number == answer
@@ -167,10 +178,14 @@ pub fn carry(first_call: Call, path: [Switch], answer: Text?) -> Journey {
     }
 
     journey.last_action = switch.action_for(call)
-    if journey.last_action is :query(_) {
-      journey.queries += 1
+    if journey.last_action is not :query(_) { continue }
+
+    if switch.gets_answer {
+      journey.answered_queries += 1
       call.record_answer(answer)
       journey.last_action = switch.action_for(call)
+    } else {
+      journey.last_action = :route_as_dialed
     }
   }
 
@@ -178,12 +193,21 @@ pub fn carry(first_call: Call, path: [Switch], answer: Text?) -> Journey {
 }
 
 fn Switch.action_for(self, call: Call) -> Action {
-  portability.decide(call, @place, @plan, _ => @listing).action
+  decision = portability.decide(
+    call,
+    @place,
+    @plan,
+    _ => @listing else fail TablesDown {},
+  ) catch _ {
+    return :route_as_dialed
+  }
+
+  decision.action
 }
 
-// Whether nobody has queried the call, and some switch on the path has to.
-spec fn is_due(call: Call, path: [Switch]) -> Bool {
-  is_unqueried(call) and path.any(switch => must_ask(switch, call.dialed))
+// Whether nobody has queried the call, and some switch that has to will get an answer.
+spec fn can_be_answered(call: Call, path: [Switch]) -> Bool {
+  is_unqueried(call) and path.any(switch => must_ask(switch, call.dialed) and switch.gets_answer)
 }
 
 // Whether this is one of the last two switches, and by its plan and its tables the number is a
@@ -191,6 +215,7 @@ spec fn is_due(call: Call, path: [Switch]) -> Bool {
 spec fn must_ask(switch: Switch, dialed: Str) -> Bool {
   switch.place != :upstream
     and switch.plan.is_national(dialed)
-    and switch.listing.is_block_open
-    and not switch.listing.is_served_here
+    and switch.listing is some(listing)
+    and listing.is_block_open
+    and not listing.is_served_here
 }

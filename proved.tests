@@ -1,7 +1,12 @@
 import ./portability { north_america }
 
 fn switch_at(place: Place, is_block_open: Bool = true, plan: Plan = north_america) -> Switch {
-  Switch { place, plan, listing: Listing { is_block_open, is_served_here: false } }
+  Switch {
+    place,
+    plan,
+    listing: Listing { is_block_open, is_served_here: false },
+    gets_answer: true,
+  }
 }
 
 const call = Call { dialed: "2125550123" }
@@ -9,14 +14,30 @@ const call = Call { dialed: "2125550123" }
 test "a long-distance call costs one query, whether or not the number is ported" {
   path = [switch_at(:upstream), switch_at(:next_to_last), switch_at(:terminating)]
   expect carry(call, path, "6465550000")
-    == Journey { queries: 1, last_action: :route_to("6465550000") }
-  expect carry(call, path, none) == Journey { queries: 1, last_action: :route_as_dialed }
+    == Journey { answered_queries: 1, last_action: :route_to("6465550000") }
+  expect carry(call, path, none) == Journey { answered_queries: 1, last_action: :route_as_dialed }
 }
 
 test "the terminating switch rescues a call that a switch with stale tables didn't query" {
   path = [switch_at(:next_to_last, is_block_open: false), switch_at(:terminating)]
   expect carry(call, path, "6465550000")
-    == Journey { queries: 1, last_action: :route_to("6465550000") }
+    == Journey { answered_queries: 1, last_action: :route_to("6465550000") }
+}
+
+fn each_failing_switch(place: Place) -> Switch {
+  switch = switch_at(place)
+  each(Switch { ..switch, listing: none }, Switch { ..switch, gets_answer: false })
+}
+
+test "the terminating switch rescues a call whose lookup or query failed earlier" {
+  expect carry(call, [each_failing_switch(:next_to_last), switch_at(:terminating)], "6465550000")
+    == Journey { answered_queries: 1, last_action: :route_to("6465550000") }
+}
+
+test "a call for which no switch gets an answer is routed as dialed" {
+  path = [each_failing_switch(:next_to_last), each_failing_switch(:terminating)]
+  expect carry(call, path, "6465550000")
+    == Journey { answered_queries: 0, last_action: :route_as_dialed }
 }
 
 test "a call costs one query if either switch's plan allows its length" {
@@ -24,7 +45,7 @@ test "a call costs one query if either switch's plan allows its length" {
   (first, last) = each((nine_digits, north_america), (north_america, nine_digits))
   path = [switch_at(:next_to_last, plan: first), switch_at(:terminating, plan: last)]
   expect carry(call, path, "6465550000")
-    == Journey { queries: 1, last_action: :route_to("6465550000") }
+    == Journey { answered_queries: 1, last_action: :route_to("6465550000") }
 }
 
 test "a call that arrives translated costs no query, and ignores what the registry would say" {
@@ -36,10 +57,10 @@ test "a call that arrives translated costs no query, and ignores what the regist
 
   path = [switch_at(:next_to_last), switch_at(:terminating)]
   expect carry(Call { ..call, routing_number, is_translated }, path, "6465550000")
-    == Journey { queries: 0, last_action }
+    == Journey { answered_queries: 0, last_action }
 }
 
 test "a blank answer from the registry means that the number isn't ported" {
   expect carry(call, [switch_at(:next_to_last), switch_at(:terminating)], "")
-    == Journey { queries: 1, last_action: :route_as_dialed }
+    == Journey { answered_queries: 1, last_action: :route_as_dialed }
 }
