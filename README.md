@@ -35,6 +35,8 @@ demo/main.stet follows three calls through three switches. Run it with `stet run
 - **The numbering plan:** `north_america`, or your country's lengths, as in `Plan { shortest: 9, longest: 10 }`. Only digits and length are checked, so have your lookup say that a block it doesn't know is closed.
 - **The lookup,** which is given the whole dialed number. `is_served_here` is about that number, so it's false once the number has been ported away. If the lookup fails, `decide` fails in the same way.
 
+**If your query gets no answer,** don't call `record_answer`. Passing it none says that the number isn't ported, and no later switch would ask. Pass the call on as it came, and a later switch can still query. The same goes for a lookup that fails.
+
 ## How it decides
 The first row that fits applies.
 
@@ -50,7 +52,7 @@ The first row that fits applies.
 | It's `:next_to_last` | `query(dialed number)` | `responsible_for_query` |
 | It's `:terminating` | `query(dialed number)` | `arrived_unqueried` |
 
-An empty routing number counts as none. Any other is passed on as it came, since formats differ between networks.
+An empty routing number counts as none. Any other is passed on as it came, even if it's only spaces, since formats differ between networks. So take off any padding first.
 
 ## What's proved
 For every call, place and plan, and whatever the lookup answers:
@@ -60,17 +62,18 @@ For every call, place and plan, and whatever the lookup answers:
 - The action and the reason are those of the first row of the table that fits.
 - The lookup is called at most once, with the dialed number, and only if none of the first four rows fits. `decide` fails just when the lookup does. So translated calls get through while your tables are down, and so does 911, as long as the plan's `shortest` is more than 3.
 - Every `Plan` has `1 <= shortest <= longest`, and any such lengths make one.
+- Any dialed text, routing number and indicator make a `Call`, and any answer can be recorded on it.
 - The package's own code never panics or loops forever, apart from refusing a bad `Plan` (below). Your lookup still can.
 
-On a path of any length, even if the switches' tables disagree:
-- A call is queried at most once, and not at all if it arrives with a routing number or the indicator.
-- A new call to a full national number is queried just when some switch that isn't `:upstream` finds the block open and doesn't serve the number. It then ends up with the registry's routing number, or is routed as dialed if the registry says that the number isn't ported.
-- A call that isn't queried ends up with the routing number that it arrived with, or is routed as dialed if it had none.
+On a path of any length, even if the switches' tables or plans disagree, and some lookups or queries fail:
+- Once a query has been answered, no switch queries the call again. None queries it at all if it arrives with a routing number or the indicator.
+- A new call gets an answer just when some switch that isn't `:upstream` takes the number for a full national one, finds the block open, doesn't serve the number and can reach the registry. The call then ends up with the registry's routing number, or is routed as dialed if the registry says that the number isn't ported.
+- A call that gets no answer ends up with the routing number that it arrived with, or is routed as dialed if it had none.
 
-**Where the proofs stop.** They take your lookup and the registry at their word. Those about a path assume that the switches share one plan, that every lookup and the query get an answer, and that the switch that queries calls `record_answer` and each switch passes the call on. Sending the query and routing the call are your code's jobs.
+**Where the proofs stop.** They take your lookup and the registry at their word. Those about a path assume that a switch which gets an answer calls `record_answer`, that one whose lookup or query fails routes the call as dialed and leaves it unchanged, and that each switch passes the call on. Sending the query and routing the call are your code's jobs.
 
-**Checked by the compiler.** Deciding changes nothing: `decide` only reads the call, and a lookup that would edit your tables or the call, or write a file, doesn't compile. A lookup may read a file, log and print. test/read_only_lookup.sh tries each of these, under `stet test --scripts`.
+**Checked by the compiler.** Deciding changes nothing: `decide` only reads the call and has no effect but calling the lookup, and a lookup that would edit your tables or the call, or write a file, doesn't compile. A lookup may read a file, log and print. test/read_only_lookup.sh tries each of these lookups, under `stet test --scripts`.
 
 **Checked at run time.** Making a `Plan` without `1 <= shortest <= longest` panics, so test lengths that come from a configuration file first.
 
-**Only tested.** That the failure which reaches you is the lookup's own, how a decision prints, and the demo.
+**Only tested.** That the failure which reaches you is the lookup's own, that an importer can reach the names above, how a decision prints, and the demo.

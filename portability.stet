@@ -30,7 +30,8 @@ pub data Call {
 }
 
 // Attaches the registry's answer, which is none if the number isn't ported. Pass the call on like
-// this, so that no later switch pays for the same answer.
+// this, so that no later switch pays for the same answer. It replaces any routing number that the
+// call had. Don't call it if the query got no answer, or no later switch will ask.
 pub fn Call.record_answer(edit self, take routing_number: Text?) {
   claim @is_translated and @routing_number == old routing_number and @dialed == old @dialed
 
@@ -123,7 +124,7 @@ pub fn decide<E>(
     number == call.dialed and plan.is_national(number)
   }
 
-  // No call is sent to a blank number, or to one that it didn't carry.
+  // No call is sent to an empty number, or to one that it didn't carry.
   claim if succeeds and result.action is :route_to(number) {
     number != "" and call.routing_number == number
   }

@@ -35,6 +35,18 @@ test "a routing number needn't look like a national number" {
   expect outcome(call, :next_to_last, elsewhere) == (:route_to("D123"), :already_translated)
 }
 
+// This test and the next record how NOTES.md's open questions 5 and 6 are answered today.
+test "a routing number of nothing but spaces is passed on as it came" {
+  expect outcome(Call { dialed: number, routing_number: "  " }, :next_to_last, elsewhere)
+    == (:route_to("  "), :routing_number_without_indicator)
+}
+
+test "a plan that allows three digits makes 911 a national number" {
+  plan = Plan { shortest: 3, longest: 10 }
+  expect decide(Call { dialed: "911" }, :next_to_last, plan, _ => elsewhere).action == :query("911")
+  expect decide(Call { dialed: "911" }, :next_to_last, plan, broken_lookup) fails TableDown {}
+}
+
 test "a number that was found not to be ported isn't queried again" {
   dialed = each(number, "911")
   call = Call { dialed, routing_number: each(none, some("")), is_translated: true }

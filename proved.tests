@@ -60,7 +60,7 @@ test "a call that arrives translated costs no query, and ignores what the regist
     == Journey { answered_queries: 0, last_action }
 }
 
-test "a blank answer from the registry means that the number isn't ported" {
+test "an empty answer from the registry means that the number isn't ported" {
   expect carry(call, [switch_at(:next_to_last), switch_at(:terminating)], "")
     == Journey { answered_queries: 1, last_action: :route_as_dialed }
 }
