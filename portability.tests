@@ -35,10 +35,78 @@ test "a routing number needn't look like a national number" {
   expect outcome(call, :next_to_last, elsewhere) == (:route_to("D123"), :already_translated)
 }
 
-// This test and the next record how NOTES.md's open questions 5 and 6 are answered today.
-test "a routing number of nothing but spaces is passed on as it came" {
-  expect outcome(Call { dialed: number, routing_number: "  " }, :next_to_last, elsewhere)
-    == (:route_to("  "), :routing_number_without_indicator)
+// The lookup goes through a port, so that a test can count its calls.
+port Tables {
+  look_up(dialed: Str) readonly -> Listing
+}
+
+type FakeTables {}
+
+FakeTables is Tables {
+  fn look_up(self, dialed: Str) -> Listing {
+    Listing { is_block_open: dialed.starts_with("212555"), is_served_here: dialed == "2125550188" }
+  }
+}
+
+with Tables = FakeTables {}
+
+fn outcome_by_tables(call: Call, place: Place) -> (Action, Reason) {
+  decision = decide(call, place, north_america, dialed => Tables.look_up(dialed))
+  (decision.action, decision.reason)
+}
+
+const ten_spaces = " ".repeat(10)
+
+test "a routing number of only spaces doesn't stop a query" {
+  expect outcome_by_tables(Call { dialed: number, routing_number: ten_spaces }, :next_to_last)
+    == (:query(number), :responsible_for_query)
+  expect Tables.look_up.calls.size == 1
+}
+
+test "spaces with the indicator mean that the number isn't ported" {
+  call = Call { dialed: number, routing_number: ten_spaces, is_translated: true }
+  expect outcome_by_tables(call, :terminating) == (:route_as_dialed, :found_not_ported)
+  expect Tables.look_up.calls.size == 0
+}
+
+test "an emergency call with a space for its routing number goes where it was dialed" {
+  call = Call { dialed: "911", routing_number: " " }
+  expect decide(call, :next_to_last, north_america, broken_lookup)
+    == Decision { action: :route_as_dialed, reason: :not_national(:too_short) }
+}
+
+test "spaces don't take a call away from the switch that serves its number" {
+  expect outcome_by_tables(Call { dialed: "2125550188", routing_number: "   " }, :terminating)
+    == (:route_as_dialed, :served_here)
+}
+
+test "an answer of only spaces from the registry means that the number isn't ported" {
+  var call = Call { dialed: number }
+  expect outcome_by_tables(call, :next_to_last) == (:query(number), :responsible_for_query)
+
+  call.record_answer(ten_spaces)
+  expect outcome_by_tables(call, :next_to_last) == (:route_as_dialed, :found_not_ported)
+  expect outcome_by_tables(call, :terminating) == (:route_as_dialed, :found_not_ported)
+}
+
+test "a call that sets out with spaces is queried once, and reaches the ported customer" {
+  var call = Call { dialed: number, routing_number: ten_spaces }
+  expect outcome_by_tables(call, :upstream) == (:route_as_dialed, :left_to_later_switch)
+  expect outcome_by_tables(call, :next_to_last) == (:query(number), :responsible_for_query)
+
+  call.record_answer(routing_number)
+  expect outcome_by_tables(call, :terminating) == (:route_to(routing_number), :already_translated)
+}
+
+test "a routing number keeps the spaces around it" {
+  call = Call { dialed: number, routing_number: " 6465550000 ", is_translated: true }
+  expect outcome_by_tables(call, :terminating) == (:route_to(" 6465550000 "), :already_translated)
+}
+
+test "any filler but spaces is followed as it came" {
+  filler = each("0000000000", "\t", " \t ", "\n", "\u{0}", "\u{a0}", "\u{3000}")
+  expect outcome_by_tables(Call { dialed: number, routing_number: filler }, :next_to_last)
+    == (:route_to(filler), :routing_number_without_indicator)
 }
 
 test "a plan that allows three digits makes 911 a national number" {
@@ -88,6 +156,8 @@ test "what isn't a full national number is routed as dialed, and is never tidied
     ("12125550123", Flaw.too_long),
     ("+12125550123", Flaw.not_digits),
     ("212-555-0123", Flaw.not_digits),
+    (" 2125550123 ", Flaw.not_digits),
+    (ten_spaces, Flaw.not_digits),
   )
 
   expect outcome(Call { dialed }, each(Place.all), each_listing())
