@@ -29,6 +29,11 @@ pub data Call {
   is_translated: Bool = false,
 }
 
+// Whether a routing number is empty or only spaces, so that a call sent there would be lost.
+internal spec fn leads_nowhere(routing_number: Str) -> Bool {
+  every byte in routing_number.bytes { byte == ' ' }
+}
+
 // Attaches the registry's answer, which is none if the number isn't ported. Pass the call on like
 // this, so that no later switch pays for the same answer. It replaces any routing number that the
 // call had. Don't call it if the query got no answer, or no later switch will ask.
@@ -112,7 +117,7 @@ pub fn decide<E>(
   // The rules that depend on the lookup's answer are in proved.stet.
 
   // A call that carries a routing number goes there, so it's never queried again.
-  claim if call.routing_number is some(number) and number != "" {
+  claim if call.routing_number is some(number) and not leads_nowhere(number) {
     succeeds and result.action == :route_to(number)
   }
 
@@ -124,9 +129,9 @@ pub fn decide<E>(
     number == call.dialed and plan.is_national(number)
   }
 
-  // No call is sent to an empty number, or to one that it didn't carry.
+  // No call is sent to a number that's empty or only spaces, or to one that it didn't carry.
   claim if succeeds and result.action is :route_to(number) {
-    number != "" and call.routing_number == number
+    not leads_nowhere(number) and call.routing_number == number
   }
 
   // A call such as 911 is never held up by the lookup, or by a query.

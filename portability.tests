@@ -98,6 +98,18 @@ test "a call that sets out with spaces is queried once, and reaches the ported c
   expect outcome_by_tables(call, :terminating) == (:route_to(routing_number), :already_translated)
 }
 
+test "any number of spaces is decided just as no routing number is" (
+  spaces: u8,
+  other_dialed: Text,
+  is_translated: Bool,
+  listing: Listing,
+) {
+  call = Call { dialed: each<Text>(number, "911", other_dialed), is_translated }
+  place = each(Place.all)
+  expect outcome(Call { ..call, routing_number: " ".repeat(spaces) }, place, listing)
+    == outcome(call, place, listing)
+}
+
 test "a routing number keeps the spaces around it" {
   call = Call { dialed: number, routing_number: " 6465550000 ", is_translated: true }
   expect outcome_by_tables(call, :terminating) == (:route_to(" 6465550000 "), :already_translated)

@@ -6,7 +6,7 @@ must be proved
 // This refuses a `require` in the package, which its own `must not panic` would leave to callers.
 must not panic
 
-import ./portability { Action, Call, Decision, Listing, Place, Plan }
+import ./portability { Action, Call, Decision, Listing, Place, Plan, leads_nowhere }
 
 // No plan takes an empty number for a national one, or has no valid length at all, which would
 // leave every ported number without its calls.
@@ -110,7 +110,9 @@ spec fn is_unqueried(call: Call) -> Bool {
   not call.is_translated and is_absent(call.routing_number)
 }
 
-spec fn is_absent(routing_number: Text?) -> Bool { routing_number is none or routing_number == "" }
+spec fn is_absent(routing_number: Text?) -> Bool {
+  if routing_number is some(number) { leads_nowhere(number) } else { true }
+}
 
 // Switches needn't agree about a number or about its valid lengths, and may come in any order.
 pub data Switch {
@@ -134,13 +136,16 @@ pub fn carry(first_call: Call, path: [Switch], answer: Text?) -> Journey {
   claim result.answered_queries <= 1
   claim result.last_action is not :query(_)
 
+  // Whatever the call arrives with and the registry says, it never ends up at an unused field.
+  claim if result.last_action is :route_to(number) { not leads_nowhere(number) }
+
   // Nobody pays at all for a call that arrives translated, or one that no switch has to ask about.
   // A switch that fails doesn't stop a later one from asking.
   claim if not is_unqueried(first_call) { result.answered_queries == 0 }
   claim (result.answered_queries == 1) == is_answered
 
   // A customer who has changed carriers still gets their calls.
-  claim if is_answered and answer is some(number) and number != "" {
+  claim if is_answered and answer is some(number) and not leads_nowhere(number) {
     result.last_action == :route_to(number)
   }
 
@@ -150,7 +155,9 @@ pub fn carry(first_call: Call, path: [Switch], answer: Text?) -> Journey {
   }
 
   // A call that arrives with a routing number ends up there, whatever the registry would say.
-  claim if first_call.routing_number is some(number) and number != "" and not path.is_empty() {
+  claim if first_call.routing_number is some(number)
+      and not leads_nowhere(number)
+      and not path.is_empty() {
     result.last_action == :route_to(number)
   }
 
@@ -171,7 +178,7 @@ pub fn carry(first_call: Call, path: [Switch], answer: Text?) -> Journey {
     }
 
     // Each switch routes the call by what it carries as it leaves.
-    invariant if at > 0 and call.routing_number is some(number) and number != "" {
+    invariant if at > 0 and call.routing_number is some(number) and not leads_nowhere(number) {
       journey.last_action == :route_to(number)
     } else {
       journey.last_action == :route_as_dialed
