@@ -5,11 +5,10 @@
 2. **Is a routing number that arrives without the indicator "translated"?** We take it that it is, since the call then isn't queried twice on either reading. It has its own reason, so that a switch which distrusts its neighbor can tell.
 3. **Which places in the call path query?** We take the next-to-last network to be responsible, as is usual in North America. A switch before it leaves the query to it, and the terminating switch queries if nobody has.
 4. **Which lengths are valid?** The spec names no country, so the caller gives the shortest and the longest. Only length is checked, so with 9 to 10 digits, a 9-digit number that still has its trunk prefix is queried with it, unless the lookup calls that block closed.
-5. **Is a routing number of nothing but spaces, or other filler, a routing number?** We take it that it is, since formats differ between networks, and only an empty one counts as none. So if a neighbor pads an unused field, the call is sent to the padding and isn't queried. The alternative is to count spaces as none, or to let the caller say what's valid.
-6. **Must emergency numbers skip the lookup under every plan?** The spec doesn't mention them, so they skip it only by being too short. If a plan allows three digits, 911 is looked up, fails while the tables are down, and is queried if the lookup calls its block open. The alternative is for a plan to list its emergency numbers.
+5. **Must emergency numbers skip the lookup under every plan?** The spec doesn't mention them, so they skip it only by being too short. If a plan allows three digits, 911 is looked up, fails while the tables are down, and is queried if the lookup calls its block open. The alternative is for a plan to list its emergency numbers.
 
 ## Rules that must always hold
-1. A call that carries a translated routing number is never queried again, whichever switch sees it.
+1. A call that carries the indicator, or a routing number with anything but spaces in it, is never queried again, whichever switch sees it.
 2. A number in a block that's closed to porting is never queried.
 3. Only a full national number of valid length is queried, and the registry gets exactly what was dialed.
 4. Deciding never changes the block table or the call.
@@ -18,6 +17,7 @@
 7. A customer who hasn't changed carriers still gets their calls, which are routed as dialed.
 8. What isn't a full national number by the plan, such as 911 in North America, is never held up by the lookup or by a query.
 9. A plan has at least one valid length, and none below one.
+10. No call is ever sent to a routing number that's empty or only spaces.
 
 ## Other rules
 - A switch that gets its own routing number is told to route to it, like any other. Recognizing that number, and ringing the dialed line, is the switch's job.

@@ -52,11 +52,12 @@ The first row that fits applies.
 | It's `:next_to_last` | `query(dialed number)` | `responsible_for_query` |
 | It's `:terminating` | `query(dialed number)` | `arrived_unqueried` |
 
-An empty routing number counts as none. Any other is passed on as it came, even if it's only spaces, since formats differ between networks. So take off any padding first.
+A routing number that's empty or only spaces (U+0020) counts as none, here and below, whether it arrived with the call or was recorded as the registry's answer. One with any other character in it is followed exactly as it came, with its spaces. That includes tabs and zeros, since the package can't know every network's filler. So if a neighbor or your registry fills an unused field with anything but spaces, pass none in its place.
 
 ## What's proved
 For every call, place and plan, and whatever the lookup answers:
 - A call that carries a routing number or the indicator is never queried. If it carries a routing number, it's routed there.
+- No call is sent to a routing number that's empty or only spaces. Such a call gets the action, the reason and the use of the lookup that it would with no routing number.
 - A number is never queried if the lookup says that its block is closed.
 - A query holds exactly the dialed number, which is all digits and has a length that the plan allows. With `north_america`, that's ten digits.
 - The action and the reason are those of the first row of the table that fits.
@@ -69,6 +70,7 @@ On a path of any length, even if the switches' tables or plans disagree, and som
 - Once a query has been answered, no switch queries the call again. None queries it at all if it arrives with a routing number or the indicator.
 - A new call gets an answer just when some switch that isn't `:upstream` takes the number for a full national one, finds the block open, doesn't serve the number and can reach the registry. The call then ends up with the registry's routing number, or is routed as dialed if the registry says that the number isn't ported.
 - A call that gets no answer ends up with the routing number that it arrived with, or is routed as dialed if it had none.
+- No call ends up at a routing number that's empty or only spaces, whatever it arrives with and whatever the registry says.
 
 **Where the proofs stop.** They take your lookup and the registry at their word. Those about a path assume that a switch which gets an answer calls `record_answer`, that one whose lookup or query fails routes the call as dialed and leaves it unchanged, and that each switch passes the call on. Sending the query and routing the call are your code's jobs.
 

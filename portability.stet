@@ -23,7 +23,8 @@ pub data Call {
   // The national number, without a trunk prefix or a country code. Anything else, such as 911, may
   // be passed too, and isn't queried.
   dialed: Text,
-  // Its format differs between networks, so it isn't checked. An empty one counts as none.
+  // Its format differs between networks, so it isn't checked. One that's empty or only spaces
+  // counts as none.
   routing_number: Text? = none,
   // The indicator that an earlier switch has queried the registry.
   is_translated: Bool = false,
@@ -137,7 +138,7 @@ pub fn decide<E>(
   // A call such as 911 is never held up by the lookup, or by a query.
   claim if not plan.is_national(call.dialed) { succeeds and result.action is not :query(_) }
 
-  if call.routing_number is some(number) and not number.is_empty() {
+  if call.routing_number is some(number) and number.bytes.any(byte => byte != ' ') {
     return Decision {
       action: :route_to(number),
       reason: if call.is_translated {
