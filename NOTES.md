@@ -1,11 +1,7 @@
 # Notes
 
 ## Open questions about the spec
-1. **Does "this switch serves it" mean the number or its block?** We take it to mean the number. A switch keeps its block when one customer ports away, so going by the block would send that customer's calls to a dead line. The lookup is given the whole number for this reason.
-2. **Is a routing number that arrives without the indicator "translated"?** We take it that it is, since the call then isn't queried twice on either reading. It has its own reason, so that a switch which distrusts its neighbor can tell.
-3. **Which places in the call path query?** We take the next-to-last network to be responsible, as is usual in North America. A switch before it leaves the query to it, and the terminating switch queries if nobody has.
-4. **Which lengths are valid?** The spec names no country, so the caller gives the shortest and the longest. Only length is checked, so with 9 to 10 digits, a 9-digit number that still has its trunk prefix is queried with it, unless the lookup calls that block closed.
-5. **Must emergency numbers skip the lookup under every plan?** The spec doesn't mention them, so they skip it only by being too short. If a plan allows three digits, 911 is looked up, fails while the tables are down, and is queried if the lookup calls its block open. The alternative is for a plan to list its emergency numbers.
+None.
 
 ## Rules that must always hold
 1. A call that carries the indicator, or a routing number with anything but spaces in it, is never queried again, whichever switch sees it.
@@ -21,3 +17,4 @@
 
 ## Other rules
 - A switch that gets its own routing number is told to route to it, like any other. Recognizing that number, and ringing the dialed line, is the switch's job.
+- Only a number's digits and length are checked. So under a plan with several lengths, a number that still has its trunk prefix is queried with it if that length is allowed too, unless the lookup calls its block closed.

@@ -32,7 +32,7 @@ demo/main.stet follows three calls through three switches. Run it with `stet run
 ## What you pass
 - **The call:** `dialed`, and any `routing_number` and `is_translated` indicator that earlier switches attached. Take off a trunk prefix or a country code first, since nothing is stripped for you: in North America, `12125550123` and `+12125550123` aren't queried.
 - **The switch's place:** `:upstream`, `:next_to_last` or `:terminating`. An originating switch is `:next_to_last` on a local call, and `:upstream` if it hands the call to a long-distance carrier.
-- **The numbering plan:** `north_america`, or your country's lengths, as in `Plan { shortest: 9, longest: 10 }`. Only digits and length are checked, so have your lookup say that a block it doesn't know is closed.
+- **The numbering plan:** `north_america`, or your country's lengths, as in `Plan { shortest: 9, longest: 10 }`. Only digits and length are checked, so have your lookup say that a block it doesn't know is closed. A plan's lengths must leave out your country's emergency numbers for them to be safe, since they skip the lookup only by not being full national numbers. If a plan allows three digits, 911 is looked up, fails while your tables are down, and is queried if the lookup calls its block open.
 - **The lookup,** which is given the whole dialed number. `is_served_here` is about that number, so it's false once the number has been ported away. If the lookup fails, `decide` fails in the same way.
 
 **If your query gets no answer,** don't call `record_answer`. Passing it none says that the number isn't ported, and no later switch would ask. Pass the call on as it came, and a later switch can still query. The same goes for a lookup that fails.
@@ -52,7 +52,7 @@ The first row that fits applies.
 | It's `:next_to_last` | `query(dialed number)` | `responsible_for_query` |
 | It's `:terminating` | `query(dialed number)` | `arrived_unqueried` |
 
-A routing number that's empty or only spaces (U+0020) counts as none, here and below, whether it arrived with the call or was recorded as the registry's answer. One with any other character in it is followed exactly as it came, with its spaces. That includes tabs and zeros, since the package can't know every network's filler. So if a neighbor or your registry fills an unused field with anything but spaces, pass none in its place.
+A routing number that's empty or only spaces (U+0020) counts as none throughout this page, whether it arrived with the call or was recorded as the registry's answer. One with any other character in it is followed exactly as it came, with its spaces. That includes tabs and zeros, since the package can't know every network's filler. So if a neighbor or your registry fills an unused field with anything but spaces, pass none in its place.
 
 ## What's proved
 For every call, place and plan, and whatever the lookup answers:
