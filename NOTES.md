@@ -1,7 +1,7 @@
 # Notes
 
 ## Open questions about the spec
-None.
+1. Should a home call that's routed as dialed be passed on with the indicator? The ticket only says that it loses its routing number. README.md has the switch call `record_answer(none)`, which also sets the indicator, since a later switch with another plan could otherwise query the call again, against rule 1. The price is that later switches give the reason `found_not_ported`, which then only means that the call has the indicator and no routing number.
 
 ## Rules that must always hold
 1. A call that carries the indicator, or a routing number with anything but spaces in it, is never queried again, whichever switch sees it.
@@ -14,7 +14,10 @@ None.
 8. What isn't a full national number by the plan, such as 911 in North America, is never held up by the lookup or by a query.
 9. A plan has at least one valid length, and none below one.
 10. No call is ever sent to a routing number that's empty or only spaces.
+11. A switch is never told to route a call to one of its own routing numbers. A call that carries one is *home*.
+12. A call is released only if it's home, and the lookup has said that this switch doesn't serve the number.
+13. On a whole path, a call that comes home to the switch that serves its number, and takes that for a full national one, is delivered, even if that switch's tables are down, with at most one answered query.
 
 ## Other rules
-- A switch that gets its own routing number is told to route to it, like any other. Recognizing that number, and ringing the dialed line, is the switch's job.
+- A switch has no limit on how many routing numbers it names, and may name one twice. Two switches may name the same one, and the call is then home at the first that it reaches.
 - Only a number's digits and length are checked. So under a plan with several lengths, a number that still has its trunk prefix is queried with it if that length is allowed too, unless the lookup calls its block closed.
