@@ -45,6 +45,22 @@ pub fn Call.record_answer(edit self, take routing_number: Text?) {
   @is_translated = true
 }
 
+// The routing numbers that lead to this switch. Make it once, and use it for every call.
+pub type OwnNumbers { unpadded: Set<Text> }
+
+// Spaces at either end of a number don't count, and one that's empty or only spaces matches
+// nothing.
+pub fn OwnNumbers.of(routing_numbers: [Text]) -> OwnNumbers {
+  OwnNumbers { unpadded: Set.of(routing_numbers.map(number => Text(number.trim_chars(" ")))) }
+}
+
+// Whether the call's routing number is one of this switch's own, apart from spaces at either end.
+pub fn Call.is_home(self, own_numbers: OwnNumbers) -> Bool {
+  padded = @routing_number else return false
+  number = padded.trim_chars(" ")
+  not number.is_empty() and own_numbers.unpadded.has(number)
+}
+
 // Where this switch is in the call path. The next-to-last network is responsible for the query. So
 // an originating switch is `next_to_last` if it hands the call straight to the network that holds
 // the block, and `upstream` if it hands it to a long-distance carrier.

@@ -226,3 +226,59 @@ test "a decision prints as its action and its reason" {
 }
 
 expect "{Reason.served_here}" == "this switch serves the number"
+
+const own_numbers = OwnNumbers.of([routing_number, "6465559999"])
+
+fn carrying(carried: Text?) -> Call { Call { dialed: number, routing_number: carried } }
+
+test "a call is home if it carries any of the switch's numbers, with or without the indicator" {
+  call = carrying(each<Text>(routing_number, "6465559999"))
+  expect Call { ..call, is_translated: each(false, true) }.is_home(own_numbers)
+  expect not call.is_home(OwnNumbers.of([]))
+}
+
+fn each_padding() -> Text { " ".repeat(each(0, 1, 3)) }
+
+test "spaces at either end of either number don't count" {
+  own = OwnNumbers.of([each_padding() + routing_number + each_padding()])
+  expect carrying(each_padding() + routing_number + each_padding()).is_home(own)
+}
+
+test "all else must match exactly, whichever of the two numbers has it" {
+  other = each(
+    "6465550001",
+    "646555000",
+    "465550000",
+    "06465550000",
+    "64655500000",
+    "646555 0000",
+    "6465550000\t",
+    "\t6465550000",
+    "6465550000\n",
+    "6465550000\u{0}",
+    "6465550000\u{a0}",
+    "\u{3000}6465550000",
+  )
+
+  expect not carrying(other).is_home(own_numbers)
+  expect not carrying(routing_number).is_home(OwnNumbers.of([other]))
+  expect carrying(other).is_home(OwnNumbers.of([other]))
+}
+
+expect not carrying("d123").is_home(OwnNumbers.of(["D123"]))
+
+test "an own number that's empty or only spaces matches nothing" {
+  call = carrying(each<Text?>(none, "", " ", "   ", routing_number))
+  expect not call.is_home(OwnNumbers.of(["", "   "]))
+}
+
+test "dialing one of the switch's routing numbers doesn't make a call home" {
+  expect not Call { dialed: routing_number }.is_home(own_numbers)
+}
+
+test "a switch can name thousands of numbers, and name one twice" {
+  numbers = List.filled_by(5000, at => "646555{at.zero_pad(4)}")
+  own = OwnNumbers.of(numbers + [routing_number])
+  expect numbers.all(each_number => carrying(each_number).is_home(own))
+  expect not carrying("6465555000").is_home(own)
+}
