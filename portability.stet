@@ -73,9 +73,19 @@ pub data Listing {
   // This switch serves the number itself. That's false of a number that has been ported away, even
   // if the switch still holds its block.
   is_served_here: Bool,
+  // The number belongs to this switch but isn't in service, as before a new line is connected. This
+  // matters only to a call that's home.
+  is_reserved_here: Bool = false,
 }
 
-pub type Action = query(Text) | route_as_dialed | route_to(Text)
+pub type Action =
+  | query(Text)
+  | route_as_dialed
+  | route_to(Text)
+  // Ring that line here.
+  | deliver(Text)
+  // End the call, and don't pass it on.
+  | release
 
 Action is Shown {
   fn text(self) -> Text {
@@ -83,6 +93,8 @@ Action is Shown {
       :query(number) => "query {number}"
       :route_as_dialed => "route as dialed"
       :route_to(routing_number) => "route to {routing_number}"
+      :deliver(number) => "deliver {number}"
+      :release => "release"
     }
   }
 }
@@ -97,6 +109,10 @@ pub type Reason =
   | left_to_later_switch
   | responsible_for_query
   | arrived_unqueried
+  | unchecked
+  | arrived
+  | not_in_service
+  | misrouted
 
 Reason is Shown {
   fn text(self) -> Text {
@@ -112,6 +128,10 @@ Reason is Shown {
       :left_to_later_switch => "a later switch is responsible for the query"
       :responsible_for_query => "this switch is responsible for the query"
       :arrived_unqueried => "the call reached its last switch without a query"
+      :unchecked => "the call was routed to this switch, and the number couldn't be looked up"
+      :arrived => "the call has reached the switch that serves the number"
+      :not_in_service => "the number belongs to this switch but isn't in service"
+      :misrouted => "the call was routed to this switch, which doesn't serve the number"
     }
   }
 }
@@ -123,19 +143,29 @@ Decision is Shown {
 }
 
 // Decides what this switch should do with a call. It calls look_up at most once, with the dialed
-// number, and only if that's a full national number that nobody has queried. It fails only if
-// look_up does.
+// number, and only if that's a full national number, and the call is home or nobody has queried it.
+// It fails only if look_up does, and never for a call that's home.
+//
+// If a home call is routed as dialed, call `record_answer(none)` before you pass it on, or the next
+// switch will send it back.
 pub fn decide<E>(
   call: Call,
   place: Place,
   plan: Plan,
   look_up: readonly fn(Str) -> Listing fails E,
+  own_numbers: OwnNumbers = OwnNumbers.of([]),
 ) -> Decision fails E {
   // The rules that depend on the lookup's answer are in proved.stet.
 
-  // A call that carries a routing number goes there, so it's never queried again.
+  // A call that carries a routing number goes there, unless it's there already. Either way, it's
+  // never queried again.
   claim if call.routing_number is some(number) and not leads_nowhere(number) {
-    succeeds and result.action == :route_to(number)
+    succeeds
+      and if call.is_home(own_numbers) {
+        result.action is :deliver(_) | :release | :route_as_dialed
+      } else {
+        result.action == :route_to(number)
+      }
   }
 
   // Nor is one whose query found no routing number.
@@ -153,6 +183,8 @@ pub fn decide<E>(
 
   // A call such as 911 is never held up by the lookup, or by a query.
   claim if not plan.is_national(call.dialed) { succeeds and result.action is not :query(_) }
+
+  if call.is_home(own_numbers) { return decide_at_home(call.dialed, plan, look_up) }
 
   if call.routing_number is some(number) and number.bytes.any(byte => byte != ' ') {
     return Decision {
@@ -176,6 +208,28 @@ pub fn decide<E>(
     :upstream => as_dialed(:left_to_later_switch)
     :next_to_last => Decision { action: :query(call.dialed), reason: :responsible_for_query }
     :terminating => Decision { action: :query(call.dialed), reason: :arrived_unqueried }
+  }
+}
+
+fn decide_at_home<E>(
+  dialed: Str,
+  plan: Plan,
+  look_up: readonly fn(Str) -> Listing fails E,
+) -> Decision {
+  if plan.find_flaw(dialed) is some(flaw) { return as_dialed(:not_national(flaw)) }
+
+  // Translated calls must still get through while the tables are down.
+  listing = look_up(dialed) catch _ {
+    return Decision { action: :deliver(dialed), reason: :unchecked }
+  }
+
+  if listing.is_served_here {
+    return Decision { action: :deliver(dialed), reason: :arrived }
+  }
+
+  Decision {
+    action: :release,
+    reason: if listing.is_reserved_here { :not_in_service } else { :misrouted },
   }
 }
 

@@ -6,7 +6,7 @@ must be proved
 // This refuses a `require` in the package, which its own `must not panic` would leave to callers.
 must not panic
 
-import ./portability { Action, Call, Decision, Listing, Place, Plan, leads_nowhere }
+import ./portability { Action, Call, Decision, Listing, OwnNumbers, Place, Plan, leads_nowhere }
 
 // No plan takes an empty number for a national one, or has no valid length at all, which would
 // leave every ported number without its calls.
@@ -47,16 +47,21 @@ pub port Tables {
 pub data TablesDown {}
 
 // The `uses` list shows that deciding has no effect of its own, beyond asking the tables.
-pub fn decide_by_tables(call: Call, place: Place, plan: Plan) -> Decision uses Tables {
-  spec needs_lookup = is_unqueried(call) and plan.is_national(call.dialed)
+pub fn decide_by_tables(call: Call, place: Place, plan: Plan, own_numbers: OwnNumbers) -> Decision
+    uses Tables {
+  spec is_home = call.is_home(own_numbers)
+  spec may_need_query = is_unqueried(call) and plan.is_national(call.dialed)
+  spec ends_here = is_home and plan.is_national(call.dialed)
 
   // The tables are asked once if their answer matters, and only about the dialed number.
-  claim Tables.look_up.calls.size == if needs_lookup { 1 } else { 0 }
+  claim Tables.look_up.calls.size == if may_need_query or ends_here { 1 } else { 0 }
   claim before Tables.look_up(number) { number == call.dialed }
-  claim fails == (Tables.look_up failed _)
+  claim fails == (not is_home and Tables.look_up failed _)
 
   // An emergency call goes straight through, even if the tables would fail or never answer.
-  claim if call.dialed == "911" and is_absent(call.routing_number) and plan.shortest > 3 {
+  claim if call.dialed == "911"
+      and (is_absent(call.routing_number) or is_home)
+      and plan.shortest > 3 {
     Tables.look_up never called and succeeds and result.action == :route_as_dialed
   }
 
@@ -68,15 +73,18 @@ pub fn decide_by_tables(call: Call, place: Place, plan: Plan) -> Decision uses T
   // The switch queries exactly when it has to.
   claim if succeeds {
     (result.action is :query(_))
-      == (needs_lookup
+      == (may_need_query
         and place != :upstream
         and any Tables.look_up(_) returned listing {
           listing.is_block_open and not listing.is_served_here
         })
   }
 
+  // The call ends here just when it's home, and is for a full national number.
+  claim if succeeds { (result.action is :deliver(_) | :release) == ends_here }
+
   // The reason is true, and fits the action. If several are true, it's the first in README.md's
-  // table.
+  // tables.
   claim if succeeds {
     match result.reason {
       :already_translated => result.action is :route_to(_) and call.is_translated
@@ -84,7 +92,7 @@ pub fn decide_by_tables(call: Call, place: Place, plan: Plan) -> Decision uses T
       :found_not_ported =>
         result.action is :route_as_dialed and call.is_translated and is_absent(call.routing_number)
       :not_national(flaw) => result.action is :route_as_dialed
-        and is_unqueried(call)
+        and (is_unqueried(call) or is_home)
         and plan.find_flaw(call.dialed) == flaw
       :block_closed => result.action is :route_as_dialed
         and last Tables.look_up returned listing
@@ -100,10 +108,25 @@ pub fn decide_by_tables(call: Call, place: Place, plan: Plan) -> Decision uses T
         and not listing.is_served_here
       :responsible_for_query => result.action is :query(_) and place == :next_to_last
       :arrived_unqueried => result.action is :query(_) and place == :terminating
+      :unchecked => result.action == :deliver(call.dialed) and ends_here and Tables.look_up failed _
+      :arrived => result.action == :deliver(call.dialed)
+        and ends_here
+        and last Tables.look_up returned listing
+        and listing.is_served_here
+      :not_in_service => result.action is :release
+        and ends_here
+        and last Tables.look_up returned listing
+        and not listing.is_served_here
+        and listing.is_reserved_here
+      :misrouted => result.action is :release
+        and ends_here
+        and last Tables.look_up returned listing
+        and not listing.is_served_here
+        and not listing.is_reserved_here
     }
   }
 
-  portability.decide(call, place, plan, number => Tables.look_up(number))
+  portability.decide(call, place, plan, number => Tables.look_up(number), own_numbers)
 }
 
 spec fn is_unqueried(call: Call) -> Bool {
