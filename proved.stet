@@ -39,6 +39,40 @@ pub fn make_answered_call(
   call
 }
 
+// A call is home just when it carries one of the numbers that the switch named.
+pub proof fn home_means_named(call: Call, named: [Text]) {
+  claim call.is_home(OwnNumbers.of(named)) == is_named(call.routing_number, named)
+
+  prove every own in named { own.trim_chars(" ").bytes == unpadded(own.bytes) } by {
+    trimming_unpads(own.bytes)
+  }
+
+  if call.routing_number is some(number) { trimming_unpads(number.bytes) }
+}
+
+proof fn trimming_unpads(number: [u8]) {
+  claim number.trim_chars(" ") == unpadded(number)
+  claim unpadded(number).is_empty() == every byte in number { byte == ' ' }
+
+  if number.last() == ' ' {
+    trimming_unpads(number[..number.size - 1])
+  } else if number.first() == ' ' {
+    trimming_unpads(number[1..])
+  }
+}
+
+spec fn is_named(routing_number: Text?, named: [Text]) -> Bool {
+  routing_number is some(number)
+    and not leads_nowhere(number)
+    and any own in named { unpadded(own.bytes) == unpadded(number.bytes) }
+}
+
+spec fn unpadded(number: [u8]) -> [u8] {
+  if number.last() == ' ' { return unpadded(number[..number.size - 1]) }
+  if number.first() == ' ' { return unpadded(number[1..]) }
+  number
+}
+
 // Stands for any lookup. It may give any answer or fail, and needn't do the same twice.
 pub port Tables {
   look_up(number: Str) readonly -> Listing fails TablesDown
@@ -47,9 +81,9 @@ pub port Tables {
 pub data TablesDown {}
 
 // The `uses` list shows that deciding has no effect of its own, beyond asking the tables.
-pub fn decide_by_tables(call: Call, place: Place, plan: Plan, own_numbers: OwnNumbers) -> Decision
+pub fn decide_by_tables(call: Call, place: Place, plan: Plan, named: [Text]) -> Decision
     uses Tables {
-  spec is_home = call.is_home(own_numbers)
+  spec is_home = is_named(call.routing_number, named)
   spec may_need_query = is_unqueried(call) and plan.is_national(call.dialed)
   spec ends_here = is_home and plan.is_national(call.dialed)
 
@@ -78,6 +112,16 @@ pub fn decide_by_tables(call: Call, place: Place, plan: Plan, own_numbers: OwnNu
         and any Tables.look_up(_) returned listing {
           listing.is_block_open and not listing.is_served_here
         })
+  }
+
+  // A switch never sends a call to itself, however either number is padded.
+  claim if succeeds and result.action is :route_to(number) {
+    every own in named { unpadded(own.bytes) != unpadded(number.bytes) }
+  }
+
+  // No call is dropped on a guess, or by a switch that it's only passing through.
+  claim if succeeds and result.action is :release {
+    is_home and last Tables.look_up returned listing and not listing.is_served_here
   }
 
   // The call ends here just when it's home, and is for a full national number.
@@ -126,7 +170,8 @@ pub fn decide_by_tables(call: Call, place: Place, plan: Plan, own_numbers: OwnNu
     }
   }
 
-  portability.decide(call, place, plan, number => Tables.look_up(number), own_numbers)
+  proof home_means_named(call, named)
+  portability.decide(call, place, plan, number => Tables.look_up(number), OwnNumbers.of(named))
 }
 
 spec fn is_unqueried(call: Call) -> Bool {
