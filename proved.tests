@@ -1,11 +1,14 @@
 import ./portability { north_america }
 
 fn switch_at(place: Place, is_block_open: Bool = true, plan: Plan = north_america) -> Switch {
+  listing = Listing { is_block_open, is_served_here: false }
   Switch {
     place,
     plan,
-    listing: Listing { is_block_open, is_served_here: false },
+    listing,
     gets_answer: true,
+    listing_after_answer: listing,
+    own_numbers: OwnNumbers.of([]),
   }
 }
 
@@ -63,4 +66,35 @@ test "a call that arrives translated costs no query, and ignores what the regist
 test "an empty answer from the registry means that the number isn't ported" {
   expect carry(call, [switch_at(:next_to_last), switch_at(:terminating)], "")
     == Journey { answered_queries: 1, last_action: :route_as_dialed }
+}
+
+const served = Listing { is_block_open: true, is_served_here: true }
+
+fn owner_at(place: Place) -> Switch {
+  Switch { ..switch_at(place), own_numbers: OwnNumbers.of(["6465550000"]) }
+}
+
+test "a ported call is delivered at its home, even if the tables there are down" {
+  far_end = Switch { ..owner_at(:terminating), listing: each<Listing?>(served, none) }
+  expect carry(call, [switch_at(:upstream), switch_at(:next_to_last), far_end], "6465550000")
+    == Journey { answered_queries: 1, last_action: :deliver("2125550123"), ended_at: 2 }
+}
+
+test "a misrouted call is released, and no later switch sees it" {
+  far_end = Switch { ..owner_at(:terminating), listing: served }
+  expect carry(call, [owner_at(:next_to_last), far_end], "6465550000")
+    == Journey { answered_queries: 1, last_action: :release, ended_at: 0 }
+}
+
+test "a switch's own answer is delivered if the line was connected or the tables failed meanwhile" {
+  switch = Switch { ..owner_at(:terminating), listing_after_answer: each<Listing?>(served, none) }
+  expect carry(call, [switch], "6465550000")
+    == Journey { answered_queries: 1, last_action: :deliver("2125550123"), ended_at: 0 }
+}
+
+test "a home call that's routed as dialed isn't sent back, or queried under another plan" {
+  first = Switch { ..owner_at(:upstream), plan: Plan { shortest: 9, longest: 9 } }
+  home_call = Call { ..call, routing_number: "6465550000", is_translated: each(false, true) }
+  expect carry(home_call, [first, switch_at(:next_to_last)], "6465550000")
+    == Journey { answered_queries: 0, last_action: :route_as_dialed }
 }
