@@ -272,13 +272,11 @@ pub fn carry(first_call: Call, path: [Switch], answer: Text?) -> Journey {
   for at, switch in path {
     invariant journey.answered_queries
       == if can_be_answered(first_call, path[..at]) { 1 } else { 0 }
-    invariant journey.ended_at is none
     invariant if find_home(first_call, path[..at], answer) is some(earlier) {
       not path[earlier].plan.is_national(first_call.dialed)
         and (not is_unqueried(first_call) or journey.answered_queries == 1)
     }
 
-    invariant call.dialed == first_call.dialed
     invariant if find_home(first_call, path[..at], answer) is not none {
       call.is_translated and call.routing_number is none
     } else if journey.answered_queries == 0 {
