@@ -54,8 +54,12 @@ pub fn OwnNumbers.of(routing_numbers: [Text]) -> OwnNumbers {
   OwnNumbers { unpadded: Set.of(routing_numbers.map(number => Text(number.trim_chars(" ")))) }
 }
 
+const no_own_numbers: OwnNumbers = OwnNumbers.of([])
+
 // Whether the call's routing number is one of this switch's own, apart from spaces at either end.
 pub fn Call.is_home(self, own_numbers: OwnNumbers) -> Bool {
+  if own_numbers.unpadded.is_empty() { return false }
+
   padded = @routing_number else return false
   number = padded.trim_chars(" ")
   not number.is_empty() and own_numbers.unpadded.has(number)
@@ -153,7 +157,7 @@ pub fn decide<E>(
   place: Place,
   plan: Plan,
   look_up: readonly fn(Str) -> Listing fails E,
-  own_numbers: OwnNumbers = OwnNumbers.of([]),
+  own_numbers: OwnNumbers = no_own_numbers,
 ) -> Decision fails E {
   // The rules that depend on the lookup's answer are in proved.stet.
 
