@@ -1,44 +1,79 @@
 # portability
-Decides whether a telephone switch must query the number portability registry for a call. It answers `query`, `route_as_dialed` or `route_to` the attached routing number, and gives its reason. It doesn't send the query itself.
+Decides whether a telephone switch must query the number portability registry for a call. It answers `query`, `route_as_dialed` or `route_to` the attached routing number, and gives its reason. At the switch that owns that routing number, it answers `deliver` or `release`. It doesn't send the query itself.
 
 Add it to your project with `stet add PATH_TO_THIS_FOLDER telecom/portability`, and then:
 
 ```stet
-import telecom/portability { Call, Listing, north_america }
+import telecom/portability { Call, Listing, OwnNumbers, north_america }
 
 const open_blocks: Set<Text> = Set.of(["212555"])
-const own_lines: Set<Text> = Set.of(["2125550188"])
 
-fn look_up(number: Str) -> Listing {
+fn look_up(number: Str, lines: [Text]) -> Listing {
   Listing {
     is_block_open: open_blocks.has(number.first_bytes(6)),
-    is_served_here: own_lines.has(number),
+    is_served_here: lines.has(number),
   }
 }
 
 fn main() {
+  // The call starts at a switch that doesn't serve the number.
   var call = Call { dialed: "2125550123" }
-  decision = portability.decide(call, :next_to_last, north_america, look_up)
+  decision = portability.decide(call, :next_to_last, north_america, number => look_up(number, []))
   Console.print("{decision.action}")  // query 2125550123
 
   call.record_answer("6465550000")  // The registry's answer, or none if the number isn't ported.
-  next = portability.decide(call, :terminating, north_america, look_up)
+  next = portability.decide(call, :next_to_last, north_america, number => look_up(number, []))
   Console.print("{next}")  // route to 6465550000, because the call is already translated
+
+  // It ends at the switch that owns that routing number.
+  own_numbers = OwnNumbers.of(["6465550000"])
+  last = portability.decide(
+    call,
+    :terminating,
+    north_america,
+    number => look_up(number, ["2125550123"]),
+    own_numbers,
+  )
+
+  Console.print("{last.action}")  // deliver 2125550123
 }
 ```
 
-demo/main.stet follows three calls through three switches. Run it with `stet run demo/main.stet`.
+demo/main.stet follows five calls through three switches, of which one is delivered and two are released. Run it with `stet run demo/main.stet`.
 
 ## What you pass
 - **The call:** `dialed`, and any `routing_number` and `is_translated` indicator that earlier switches attached. Take off a trunk prefix or a country code first, since nothing is stripped for you: in North America, `12125550123` and `+12125550123` aren't queried.
 - **The switch's place:** `:upstream`, `:next_to_last` or `:terminating`. An originating switch is `:next_to_last` on a local call, and `:upstream` if it hands the call to a long-distance carrier.
-- **The numbering plan:** `north_america`, or your country's lengths, as in `Plan { shortest: 9, longest: 10 }`. Only digits and length are checked, so have your lookup say that a block it doesn't know is closed. A plan's lengths must leave out your country's emergency numbers for them to be safe, since they skip the lookup only by not being full national numbers. If a plan allows three digits, 911 is looked up, fails while your tables are down, and is queried if the lookup calls its block open.
-- **The lookup,** which is given the whole dialed number. `is_served_here` is about that number, so it's false once the number has been ported away. If the lookup fails, `decide` fails in the same way.
+- **The numbering plan:** `north_america`, or your country's lengths, as in `Plan { shortest: 9, longest: 10 }`. Only digits and length are checked, so have your lookup say that a block it doesn't know is closed. A plan's lengths must leave out your country's emergency numbers for them to be safe, since they skip the lookup only by not being full national numbers. If a plan allows three digits, 911 is looked up, fails while your tables are down, is queried if the lookup calls its block open, and is released if it comes home to a switch that doesn't serve it.
+- **The lookup,** which is given the whole dialed number. `is_served_here` is about that number, so it's false once the number has been ported away. `is_reserved_here` says that the number belongs to this switch but isn't in service, as before a new line is connected. It's false if you leave it out, and matters only to home calls. If the lookup fails, `decide` fails in the same way, unless the call is home.
+- **The switch's own routing numbers,** as in `OwnNumbers.of(["6465550000", "6465559999"])`. Make that once, and pass it with every call. If you leave it out, no call is home.
 
 **If your query gets no answer,** don't call `record_answer`. Passing it none says that the number isn't ported, and no later switch would ask. Pass the call on as it came, and a later switch can still query. The same goes for a lookup that fails.
 
+**A home call that's routed as dialed must lose its routing number** before you pass it on, or the next switch will send it back to you. Deciding never changes the call, so take it off yourself:
+
+```stet
+if decision.action is :route_as_dialed and call.is_home(own_numbers) { call.record_answer(none) }
+```
+
+That also sets the indicator, so that no later switch queries the call. Those switches give the reason `found_not_ported`. Keep the test of `is_home`, since other calls that are routed as dialed may still need their query.
+
 ## How it decides
-The first row that fits applies.
+A call is **home** if its routing number is one of the switch's own. That's so at any place, with or without the indicator, and whether the number arrived with the call or was recorded as this switch's answer. Spaces (U+0020) at either end of either number don't count, and all else must match exactly. An own number that's empty or only spaces matches nothing.
+
+For a home call, the first row that fits applies, whether or not the block is open.
+
+| When | Action | Reason |
+|-|-|-|
+| What was dialed isn't a full national number | `route_as_dialed` | `not_national(…)` |
+| The lookup fails | `deliver(dialed number)` | `unchecked` |
+| This switch serves the number | `deliver(dialed number)` | `arrived` |
+| The number is reserved here | `release` | `not_in_service` |
+| Otherwise | `release` | `misrouted` |
+
+`deliver` means "ring that line here", and `release` means "end the call, and don't pass it on". `misrouted` means that the registry needs correcting, and `not_in_service` doesn't. The lookup's failure doesn't reach you here, so log it in the lookup if you need it.
+
+For any other call, the first row of this table that fits applies.
 
 | When | Action | Reason |
 |-|-|-|
@@ -52,30 +87,35 @@ The first row that fits applies.
 | It's `:next_to_last` | `query(dialed number)` | `responsible_for_query` |
 | It's `:terminating` | `query(dialed number)` | `arrived_unqueried` |
 
-A routing number that's empty or only spaces (U+0020) counts as none throughout this page, whether it arrived with the call or was recorded as the registry's answer. One with any other character in it is followed exactly as it came, with its spaces. That includes tabs and zeros, since the package can't know every network's filler. So if a neighbor or your registry fills an unused field with anything but spaces, pass none in its place.
+A routing number that's empty or only spaces (U+0020) counts as none throughout this page, whether it arrived with the call or was recorded as the registry's answer. Another switch's number, with any other character in it, is followed exactly as it came, with its spaces. That includes tabs and zeros, since the package can't know every network's filler. So if a neighbor or your registry fills an unused field with anything but spaces, pass none in its place.
 
 ## What's proved
-For every call, place and plan, and whatever the lookup answers:
-- A call that carries a routing number or the indicator is never queried. If it carries a routing number, it's routed there.
+For every call, place, plan and list of own routing numbers, and whatever the lookup answers:
+- A call that carries a routing number or the indicator is never queried. If it carries a routing number and isn't home, it's routed there.
+- A call is home just when its routing number matches one that the switch named, as described above.
+- A switch is never told to route a call to one of its own routing numbers.
+- A call is released only if it's home, and the lookup has said that this switch doesn't serve the number.
 - No call is sent to a routing number that's empty or only spaces. Such a call gets the action, the reason and the use of the lookup that it would with no routing number.
 - A number is never queried if the lookup says that its block is closed.
 - A query holds exactly the dialed number, which is all digits and has a length that the plan allows. With `north_america`, that's ten digits.
-- The action and the reason are those of the first row of the table that fits.
-- The lookup is called at most once, with the dialed number, and only if none of the first four rows fits. `decide` fails just when the lookup does. So translated calls get through while your tables are down, and so does 911, as long as the plan's `shortest` is more than 3.
+- The action and the reason are those of the first row that fits in the call's table.
+- The lookup is called at most once, with the dialed number, and only if that's a full national number and the call either is home or has neither a routing number nor the indicator. `decide` fails just when the lookup does and the call isn't home. So translated calls get through while your tables are down, and so does 911, as long as the plan's `shortest` is more than 3.
 - Every `Plan` has `1 <= shortest <= longest`, and any such lengths make one.
 - Any dialed text, routing number and indicator make a `Call`, and any answer can be recorded on it.
 - The package's own code never panics or loops forever, apart from refusing a bad `Plan` (below). Your lookup still can.
 
 On a path of any length, even if the switches' tables or plans disagree, and some lookups or queries fail:
 - Once a query has been answered, no switch queries the call again. None queries it at all if it arrives with a routing number or the indicator.
-- A new call gets an answer just when some switch that isn't `:upstream` takes the number for a full national one, finds the block open, doesn't serve the number and can reach the registry. The call then ends up with the registry's routing number, or is routed as dialed if the registry says that the number isn't ported.
-- A call that gets no answer ends up with the routing number that it arrived with, or is routed as dialed if it had none.
+- A new call gets an answer just when some switch that isn't `:upstream` takes the number for a full national one, finds the block open, doesn't serve the number and can reach the registry. Unless it comes home, the call then ends up with the registry's routing number, or is routed as dialed if the registry says that the number isn't ported.
+- A call that gets no answer and doesn't come home ends up with the routing number that it arrived with, or is routed as dialed if it had none.
+- A call ends at the first switch where it's home, if that switch takes the number for a full national one. It's released if the tables there say that the number isn't served, and otherwise the dialed number is delivered, even if they're down. No other switch delivers or releases it.
+- If that switch doesn't take the number for a full national one, the call ends up routed as dialed.
 - No call ends up at a routing number that's empty or only spaces, whatever it arrives with and whatever the registry says.
 
-**Where the proofs stop.** They take your lookup and the registry at their word. Those about a path assume that a switch which gets an answer calls `record_answer`, that one whose lookup or query fails routes the call as dialed and leaves it unchanged, and that each switch passes the call on. Sending the query and routing the call are your code's jobs.
+**Where the proofs stop.** They take your lookup and the registry at their word. Those about a path assume that a switch which gets an answer calls `record_answer` and decides again, that one whose `decide` or query fails routes the call as dialed and leaves it unchanged, that a home call which is routed as dialed loses its routing number as shown above, and that each switch passes the call on unless it delivers or releases it. Sending the query, and routing, delivering or releasing the call, are your code's jobs.
 
 **Checked by the compiler.** Deciding changes nothing: `decide` only reads the call and has no effect but calling the lookup, and a lookup that would edit your tables or the call, or write a file, doesn't compile. A lookup may read a file, log and print. test/read_only_lookup.sh tries each of these lookups, under `stet test --scripts`.
 
 **Checked at run time.** Making a `Plan` without `1 <= shortest <= longest` panics, so test lengths that come from a configuration file first.
 
-**Only tested.** That the failure which reaches you is the lookup's own, that an importer can reach the names above, how a decision prints, and the demo.
+**Only tested.** That the failure which reaches you is the lookup's own, that an importer can reach the names above, what it means to leave out `is_reserved_here` or the own routing numbers, how a decision prints, and the demo.
