@@ -185,6 +185,12 @@ pub fn decide<E>(
     not leads_nowhere(number) and call.routing_number == number
   }
 
+  // The call ends here just when it's home, and is for a full national number.
+  claim if succeeds {
+    (result.action is :deliver(_) | :release)
+      == (call.is_home(own_numbers) and plan.is_national(call.dialed))
+  }
+
   // A call such as 911 is never held up by the lookup, or by a query.
   claim if not plan.is_national(call.dialed) { succeeds and result.action is not :query(_) }
 

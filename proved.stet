@@ -124,9 +124,6 @@ pub fn decide_by_tables(call: Call, place: Place, plan: Plan, named: [Text]) -> 
     is_home and last Tables.look_up returned listing and not listing.is_served_here
   }
 
-  // The call ends here just when it's home, and is for a full national number.
-  claim if succeeds { (result.action is :deliver(_) | :release) == ends_here }
-
   // The reason is true, and fits the action. If several are true, it's the first in README.md's
   // tables.
   claim if succeeds {
