@@ -1,7 +1,8 @@
 # Notes
 
 ## Open questions about the spec
-1. Should a home call that's routed as dialed be passed on with the indicator? The ticket only says that it loses its routing number. README.md has the switch call `record_answer(none)`, which also sets the indicator, since a later switch with another plan could otherwise query the call again, against rule 1. The price is that later switches give the reason `found_not_ported`, which then only means that the call has the indicator and no routing number.
+1. Should a moving number in a closed block be queried? The ticket says that the switch asks the registry rather than go by its own tables, but SPEC.md says that a number in a closed block is never queried (rule 2), and the ticket doesn't name that rule. So the call is routed as dialed, with the reason `block_closed`. The price is that a mark does nothing until the switch's tables have the block open.
+2. Should a home call to a moving number be queried? The lookup is called for it, and can say that it's moving, but the call carries a routing number, so rule 1 forbids a query. It's delivered or released as any home call is. The price is that a call which got its answer just before the registry changed can still ring the old line.
 
 ## Rules that must always hold
 1. A call that carries the indicator, or a routing number with anything but spaces in it, is never queried again, whichever switch sees it.
@@ -17,6 +18,8 @@
 11. A switch is never told to route a call to one of its own routing numbers. A call that carries one is *home*.
 12. A call is released only if it's home, and the lookup has said that this switch doesn't serve the number.
 13. On a whole path, a call that comes home to the switch that serves its number, and takes that for a full national one, is delivered, even if that switch's tables are down, with at most one answered query.
+14. A call to a number that the lookup says is *moving* is never routed as dialed merely because this switch serves it, or because the query is a later switch's job. Unless rule 1, 2 or 3 forbids it, the switch queries, with the reason `moving`.
+15. A number isn't moving unless the lookup says so, and the rule for moving numbers changes no decision about any other.
 
 ## Other rules
 - A switch has no limit on how many routing numbers it names, and may name one twice. Two switches may name the same one, and the call is then home at the first that it reaches.
