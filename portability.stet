@@ -80,6 +80,9 @@ pub data Listing {
   // The number belongs to this switch but isn't in service, as before a new line is connected. This
   // matters only to a call that's home.
   is_reserved_here: Bool = false,
+  // The number's customer is changing carriers, so `is_served_here` may be out of date. This has no
+  // effect in a closed block, or on a call that's home.
+  is_moving: Bool = false,
 }
 
 pub type Action =
@@ -109,6 +112,7 @@ pub type Reason =
   | found_not_ported
   | not_national(Flaw)
   | block_closed
+  | moving
   | served_here
   | left_to_later_switch
   | responsible_for_query
@@ -128,6 +132,7 @@ Reason is Shown {
       :not_national(:too_short) => "the number is shorter than a national number"
       :not_national(:too_long) => "the number is longer than a national number"
       :block_closed => "the block is closed to porting"
+      :moving => "the number is marked as moving between carriers"
       :served_here => "this switch serves the number"
       :left_to_later_switch => "a later switch is responsible for the query"
       :responsible_for_query => "this switch is responsible for the query"
@@ -212,6 +217,10 @@ pub fn decide<E>(
 
   listing = look_up(call.dialed)
   if not listing.is_block_open { return as_dialed(:block_closed) }
+  if listing.is_moving {
+    return Decision { action: :query(call.dialed), reason: :moving }
+  }
+
   if listing.is_served_here { return as_dialed(:served_here) }
 
   match place {

@@ -4,7 +4,11 @@ const routing_number = "6465550000"
 const elsewhere = Listing { is_block_open: true, is_served_here: false }
 
 fn each_listing() -> Listing {
-  Listing { is_block_open: each(false, true), is_served_here: each(false, true) }
+  Listing {
+    is_block_open: each(false, true),
+    is_served_here: each(false, true),
+    is_moving: each(false, true),
+  }
 }
 
 fn outcome(call: Call, place: Place, listing: Listing) -> (Action, Reason) {

@@ -108,10 +108,16 @@ pub fn decide_by_tables(call: Call, place: Place, plan: Plan, named: [Text]) -> 
   claim if succeeds {
     (result.action is :query(_))
       == (may_need_query
-        and place != :upstream
         and any Tables.look_up(_) returned listing {
-          listing.is_block_open and not listing.is_served_here
+          listing.is_block_open
+            and (listing.is_moving or (place != :upstream and not listing.is_served_here))
         })
+  }
+
+  // The switch doesn't ring a line that a moving customer may have left, or leave that to another,
+  // unless it's forbidden to ask.
+  claim if succeeds and result.action is :route_as_dialed {
+    every Tables.look_up(_) returned listing { not listing.is_moving or not listing.is_block_open }
   }
 
   // A switch never sends a call to itself, however either number is padded.
@@ -138,17 +144,27 @@ pub fn decide_by_tables(call: Call, place: Place, plan: Plan, named: [Text]) -> 
       :block_closed => result.action is :route_as_dialed
         and last Tables.look_up returned listing
         and not listing.is_block_open
+      :moving =>
+        result.action is :query(_) and last Tables.look_up returned listing and listing.is_moving
       :served_here => result.action is :route_as_dialed
         and last Tables.look_up returned listing
         and listing.is_block_open
+        and not listing.is_moving
         and listing.is_served_here
       :left_to_later_switch => result.action is :route_as_dialed
         and place == :upstream
         and last Tables.look_up returned listing
         and listing.is_block_open
+        and not listing.is_moving
         and not listing.is_served_here
-      :responsible_for_query => result.action is :query(_) and place == :next_to_last
-      :arrived_unqueried => result.action is :query(_) and place == :terminating
+      :responsible_for_query => result.action is :query(_)
+        and place == :next_to_last
+        and last Tables.look_up returned listing
+        and not listing.is_moving
+      :arrived_unqueried => result.action is :query(_)
+        and place == :terminating
+        and last Tables.look_up returned listing
+        and not listing.is_moving
       :unchecked => result.action == :deliver(call.dialed) and ends_here and Tables.look_up failed _
       :arrived => result.action == :deliver(call.dialed)
         and ends_here
