@@ -380,12 +380,11 @@ spec fn can_be_answered(call: Call, path: [Switch]) -> Bool {
   is_unqueried(call) and path.any(switch => must_ask(switch, call.dialed) and switch.gets_answer)
 }
 
-// Whether this is one of the last two switches, and by its plan and its tables the number is a
-// national one that may have moved.
+// Whether, by this switch's plan and tables, the number is a national one in an open block, and
+// either it's moving, or this is one of the last two switches and doesn't serve it.
 spec fn must_ask(switch: Switch, dialed: Str) -> Bool {
-  switch.place != :upstream
-    and switch.plan.is_national(dialed)
+  switch.plan.is_national(dialed)
     and switch.listing is some(listing)
     and listing.is_block_open
-    and not listing.is_served_here
+    and (listing.is_moving or (switch.place != :upstream and not listing.is_served_here))
 }

@@ -98,3 +98,33 @@ test "a home call that's routed as dialed isn't sent back, or queried under anot
   expect carry(home_call, [first, switch_at(:next_to_last)], "6465550000")
     == Journey { answered_queries: 0, last_action: :route_as_dialed }
 }
+
+fn old_switch_at(place: Place) -> Switch {
+  listing = Listing { ..served, is_moving: true }
+  Switch {
+    ..switch_at(place),
+    listing,
+    listing_after_answer: listing,
+    own_numbers: OwnNumbers.of(["2125550000"]),
+  }
+}
+
+test "a moving number that only the old switch marks costs one query, and reaches the new one" {
+  new_switch = Switch { ..owner_at(:terminating), listing: served }
+  expect carry(call, [old_switch_at(each(Place.all)), new_switch], "6465550000")
+    == Journey { answered_queries: 1, last_action: :deliver("2125550123"), ended_at: 1 }
+}
+
+test "a number that every switch marks costs one query, before its port and after it" {
+  (answer, last_action) =
+    each<(Text?, Action)>((none, :route_as_dialed), ("6465550000", :route_to("6465550000")))
+
+  expect carry(call, Place.all.map(old_switch_at), answer)
+    == Journey { answered_queries: 1, last_action }
+}
+
+test "a later switch rescues a call to a moving number whose query got no answer" {
+  first = Switch { ..old_switch_at(:upstream), gets_answer: false }
+  expect carry(call, [first, switch_at(:next_to_last)], "6465550000")
+    == Journey { answered_queries: 1, last_action: :route_to("6465550000") }
+}
