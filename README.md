@@ -45,8 +45,10 @@ demo/main.stet follows five calls through three switches, of which one is delive
 - **The call:** `dialed`, and any `routing_number` and `is_translated` indicator that earlier switches attached. Take off a trunk prefix or a country code first, since nothing is stripped for you: in North America, `12125550123` and `+12125550123` aren't queried.
 - **The switch's place:** `:upstream`, `:next_to_last` or `:terminating`. An originating switch is `:next_to_last` on a local call, and `:upstream` if it hands the call to a long-distance carrier.
 - **The numbering plan:** `north_america`, or your country's lengths, as in `Plan { shortest: 9, longest: 10 }`. Only digits and length are checked, so have your lookup say that a block it doesn't know is closed. A plan's lengths must leave out your country's emergency numbers for them to be safe, since they skip the lookup only by not being full national numbers. If a plan allows three digits, 911 is looked up, fails while your tables are down, is queried if the lookup calls its block open, and is released if it comes home to a switch that doesn't serve it.
-- **The lookup,** which is given the whole dialed number. `is_served_here` is about that number, so it's false once the number has been ported away. `is_reserved_here` says that the number belongs to this switch but isn't in service, as before a new line is connected. It's false if you leave it out, and matters only to home calls. If the lookup fails, `decide` fails in the same way, unless the call is home.
+- **The lookup,** which is given the whole dialed number. `is_served_here` is about that number, so it's false once the number has been ported away. `is_reserved_here` says that the number belongs to this switch but isn't in service, as before a new line is connected. It's false if you leave it out, and matters only to home calls. `is_moving` says that the number's customer is changing carriers (below), and is also false if you leave it out. If the lookup fails, `decide` fails in the same way, unless the call is home.
 - **The switch's own routing numbers,** as in `OwnNumbers.of(["6465550000", "6465559999"])`. Make that once, and pass it with every call. If you leave it out, no call is home.
+
+**Mark a number as moving before its port, and clear the mark once the switch's tables have caught up.** The registry changes first, and the old switch keeps the line for some hours more, so its other customers would ring a line that nobody uses. While your lookup says `is_moving: true`, the switch queries at any place, even if it serves the number. Marking early is safe, since the call goes by the registry's answer, but each call costs a query until you clear the mark. The mark does nothing in a block that's closed to porting, so open the block first. Nor does it affect a call that already has a routing number or the indicator, even one that's home.
 
 **If your query gets no answer,** don't call `record_answer`. Passing it none says that the number isn't ported, and no later switch would ask. Pass the call on as it came, and a later switch can still query. The same goes for a lookup that fails.
 
@@ -82,6 +84,7 @@ For any other call, the first row of this table that fits applies.
 | It has just the indicator | `route_as_dialed` | `found_not_ported` |
 | What was dialed isn't a full national number | `route_as_dialed` | `not_national(…)`, with `not_digits`, `too_short` or `too_long` |
 | The block is closed to porting | `route_as_dialed` | `block_closed` |
+| The number is moving | `query(dialed number)` | `moving` |
 | This switch serves the number | `route_as_dialed` | `served_here` |
 | The switch is `:upstream` | `route_as_dialed` | `left_to_later_switch` |
 | It's `:next_to_last` | `query(dialed number)` | `responsible_for_query` |
@@ -97,6 +100,7 @@ For every call, place, plan and list of own routing numbers, and whatever the lo
 - A call is released only if it's home, and the lookup has said that this switch doesn't serve the number.
 - No call is sent to a routing number that's empty or only spaces. Such a call gets the action, the reason and the use of the lookup that it would with no routing number.
 - A number is never queried if the lookup says that its block is closed.
+- If the lookup is asked about a call that isn't home, and says that the number is moving and its block is open, the call is queried, at any place and whether or not this switch serves the number.
 - A query holds exactly the dialed number, which is all digits and has a length that the plan allows. With `north_america`, that's ten digits.
 - The action and the reason are those of the first row that fits in the call's table.
 - The lookup is called at most once, with the dialed number, and only if that's a full national number and the call either is home or has neither a routing number nor the indicator. `decide` fails just when the lookup does and the call isn't home. So translated calls get through while your tables are down, and so does 911, as long as the plan's `shortest` is more than 3.
@@ -106,7 +110,7 @@ For every call, place, plan and list of own routing numbers, and whatever the lo
 
 On a path of any length, even if the switches' tables or plans disagree, and some lookups or queries fail:
 - Once a query has been answered, no switch queries the call again. None queries it at all if it arrives with a routing number or the indicator.
-- A new call gets an answer just when some switch that isn't `:upstream` takes the number for a full national one, finds the block open, doesn't serve the number and can reach the registry. Unless it comes home, the call then ends up with the registry's routing number, or is routed as dialed if the registry says that the number isn't ported.
+- A new call gets an answer just when some switch that has to ask can reach the registry. A switch has to ask if it takes the number for a full national one and finds the block open, and either finds the number moving, or isn't `:upstream` and doesn't serve it. Unless it comes home, the call then ends up with the registry's routing number, or is routed as dialed if the registry says that the number isn't ported.
 - A call that gets no answer and doesn't come home ends up with the routing number that it arrived with, or is routed as dialed if it had none.
 - A call ends at the first switch where it's home, if that switch takes the number for a full national one. It's released if the tables there say that the number isn't served, and otherwise the dialed number is delivered, even if they're down. No other switch delivers or releases it.
 - If that switch doesn't take the number for a full national one, the call ends up routed as dialed.
@@ -118,4 +122,4 @@ On a path of any length, even if the switches' tables or plans disagree, and som
 
 **Checked at run time.** Making a `Plan` without `1 <= shortest <= longest` panics, so test lengths that come from a configuration file first.
 
-**Only tested.** That the failure which reaches you is the lookup's own, that an importer can reach the names above, what it means to leave out `is_reserved_here` or the own routing numbers, how a decision prints, and the demo.
+**Only tested.** That the failure which reaches you is the lookup's own, that an importer can reach the names above, what it means to leave out `is_reserved_here`, `is_moving` or the own routing numbers, how a decision prints, and the demo.
