@@ -103,20 +103,27 @@ For every call, place, plan and list of own routing numbers, and whatever the lo
 - If the lookup is asked about a call that isn't home, and says that the number is moving and its block is open, the call is queried, at any place and whether or not this switch serves the number.
 - A query holds exactly the dialed number, which is all digits and has a length that the plan allows. With `north_america`, that's ten digits.
 - The action and the reason are those of the first row that fits in the call's table.
-- The lookup is called at most once, with the dialed number, and only if that's a full national number and the call either is home or has neither a routing number nor the indicator. `decide` fails just when the lookup does and the call isn't home. So translated calls get through while your tables are down, and so does 911, as long as the plan's `shortest` is more than 3.
+- The lookup is called at most once, with the dialed number, and only if that's a full national number. A call with a routing number or the indicator is looked up only if it's home.
+- `decide` fails just when the lookup does and the call isn't home. So a failing lookup never stops a translated call.
+- If the plan's `shortest` is more than 3, 911 is never looked up or queried. It's routed as dialed, unless it carries another switch's routing number, which it follows as any call does.
 - Every `Plan` has `1 <= shortest <= longest`, and any such lengths make one.
 - Any dialed text, routing number and indicator make a `Call`, and any answer can be recorded on it.
 - The package's own code never panics or loops forever, apart from refusing a bad `Plan` (below). Your lookup still can.
 
 On a path of any length, even if the switches' tables or plans disagree, and some lookups or queries fail:
 - Once a query has been answered, no switch queries the call again. None queries it at all if it arrives with a routing number or the indicator.
-- A new call gets an answer just when some switch that has to ask can reach the registry. A switch has to ask if it takes the number for a full national one and finds the block open, and either finds the number moving, or isn't `:upstream` and doesn't serve it. Unless it comes home, the call then ends up with the registry's routing number, or is routed as dialed if the registry says that the number isn't ported.
+- A call that arrives with neither gets an answer just when some switch that's told to query can reach the registry. The second table above says which switches are, each by its own plan and lookup.
+- A call that gets an answer and doesn't come home ends up with the registry's routing number, or is routed as dialed if the registry says that the number isn't ported.
 - A call that gets no answer and doesn't come home ends up with the routing number that it arrived with, or is routed as dialed if it had none.
 - A call ends at the first switch where it's home, if that switch takes the number for a full national one. It's released if the tables there say that the number isn't served, and otherwise the dialed number is delivered, even if they're down. No other switch delivers or releases it.
 - If that switch doesn't take the number for a full national one, the call ends up routed as dialed.
 - No call ends up at a routing number that's empty or only spaces, whatever it arrives with and whatever the registry says.
 
-**Where the proofs stop.** They take your lookup and the registry at their word. Those about a path assume that a switch which gets an answer calls `record_answer` and decides again, that one whose `decide` or query fails routes the call as dialed and leaves it unchanged, that a home call which is routed as dialed loses its routing number as shown above, and that each switch passes the call on unless it delivers or releases it. Sending the query, and routing, delivering or releasing the call, are your code's jobs.
+**Where the proofs stop.** They take your lookup and the registry at their word, and say nothing about time. `decide` waits for your lookup, even for a home call, so have it fail promptly when your tables are down. Sending the query, and routing, delivering or releasing the call, are your code's jobs. The proofs about a path assume that each switch:
+- calls `record_answer` and decides again when it gets an answer.
+- routes the call as dialed, and leaves it unchanged, when `decide` or the query fails.
+- takes the routing number off a home call that's routed as dialed, as shown above.
+- passes the call on unless it's told to deliver or release it. So they don't cover a switch that rings its own line for `route_as_dialed`. An old switch that does so can ring an unused line if the number isn't marked as moving, if its lookup or query fails, or if the number has gone back to its block's holder, so that the registry answers none.
 
 **Checked by the compiler.** Deciding changes nothing: `decide` only reads the call and has no effect but calling the lookup, and a lookup that would edit your tables or the call, or write a file, doesn't compile. A lookup may read a file, log and print. test/read_only_lookup.sh tries each of these lookups, under `stet test --scripts`.
 
