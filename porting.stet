@@ -1,0 +1,83 @@
+// Follows a call to the line that rings, through switches that do as README.md says while a number
+// is being ported. The package's users can't import this file.
+
+must be proved
+must not panic
+
+import ./portability { Call, Decision, Listing, OwnNumbers, Place, north_america }
+
+// A switch is known by its routing number.
+pub type Switch = Text where not it.is_empty() and not it.has(' ')
+
+// The new switch adds the line, then the registry changes, and then the old switch drops the line.
+pub type Stage = not_begun | line_added | registry_changed | line_dropped
+
+// One number's port from one switch to another. Either of them may hold the block, which is open.
+pub data Network { holder: Switch, from: Switch, to: Switch, stage: Stage }
+
+fn Network.registry_answer(self) -> Text? {
+  owner = if @stage is :not_begun | :line_added { @from } else { @to }
+  if owner == @holder { none } else { owner }
+}
+
+fn Network.has_line(self, switch: Switch) -> Bool {
+  (switch == @from and @stage != :line_dropped) or (switch == @to and @stage != :not_begun)
+}
+
+fn Network.decide_at(self, switch: Switch, place: Place, call: Call) -> Decision {
+  listing = Listing {
+    is_block_open: true,
+    is_served_here: @has_line(switch),
+    is_moving: switch == @from or switch == @to,
+  }
+
+  portability.decide(call, place, north_america, _ => listing, OwnNumbers.of([switch]))
+}
+
+// Whether the call ends at this switch, and isn't passed on.
+fn Network.ends_at(self, switch: Switch, decision: Decision) -> Bool {
+  match decision.action {
+    :deliver(_) | :release => true
+    :route_as_dialed => @has_line(switch)
+    :query(_) | :route_to(_) => false
+  }
+}
+
+pub data Trip {
+  // Each decision about the call, and who made it.
+  steps: List<(Switch, Decision)> = [],
+  // It's none if the call was released, found no line, or was still being passed around.
+  rang_at: Switch? = none,
+}
+
+// The call starts at the first switch of the path, and crosses the others unless it ends sooner.
+// Then it goes to the owner of its routing number, or to the block's holder if it has none. That
+// switch may send it on once more.
+pub fn Network.connect(self, dialed: Str, path: [(Switch, Place)]) -> Trip {
+  var call = Call { dialed }, trip = Trip {}
+  for (switch, place) in path {
+    if @handle(switch, place, edit call, edit trip) { return trip }
+  }
+
+  for _ in 0..2 {
+    switch = Switch.of(call.routing_number else @holder) else return trip
+    if @handle(switch, :terminating, edit call, edit trip) { return trip }
+  }
+
+  trip
+}
+
+// Returns true if the call ends here.
+fn Network.handle(self, switch: Switch, place: Place, edit call: Call, edit trip: Trip) -> Bool {
+  var decision = @decide_at(switch, place, call)
+  trip.steps.push((switch, decision))
+  if decision.action is :query(_) {
+    call.record_answer(@registry_answer())
+    decision = @decide_at(switch, place, call)
+    trip.steps.push((switch, decision))
+  }
+
+  if not @ends_at(switch, decision) { return false }
+  if decision.action != :release and @has_line(switch) { trip.rang_at = switch }
+  true
+}

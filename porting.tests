@@ -1,0 +1,30 @@
+const number = "2125550123"
+
+// H holds the number's block.
+const h: Switch = "2125550000"
+const a: Switch = "6465550000"
+const b: Switch = "3125550000"
+
+const queried = Decision { action: :query(number), reason: :moving }
+const not_ported = Decision { action: :route_as_dialed, reason: :found_not_ported }
+const to_a = Decision { action: :route_to(a), reason: :already_translated }
+const delivered = Decision { action: :deliver(number), reason: :arrived }
+
+fn porting(from: Switch, to: Switch, stage: Stage) -> Network {
+  Network { holder: h, from, to, stage }
+}
+
+fn Network.call_from(self, switch: Switch) -> Trip { @connect(number, [(switch, :next_to_last)]) }
+
+test "after a port back, a call from the old switch rings at the block's holder" {
+  trip = porting(a, h, :registry_changed).call_from(a)
+  expect trip.rang_at == h
+  expect trip.steps == [(a, queried), (a, not_ported), (h, not_ported)]
+}
+
+test "until the registry has a port back, calls are delivered at the old switch" {
+  network = porting(a, h, :line_added)
+  expect network.call_from(a) == Trip { steps: [(a, queried), (a, delivered)], rang_at: a }
+  expect network.call_from(h)
+    == Trip { steps: [(h, queried), (h, to_a), (a, delivered)], rang_at: a }
+}
