@@ -15,6 +15,11 @@ pub type Stage = not_begun | line_added | registry_changed | line_dropped
 // One number's port from one switch to another. Either of them may hold the block, which is open.
 pub data Network { holder: Switch, from: Switch, to: Switch, stage: Stage }
 
+// Where the registry says that the number lives.
+spec fn Network.live_switch(self) -> Switch {
+  if @stage is :registry_changed | :line_dropped { @to } else { @from }
+}
+
 fn Network.registry_answer(self) -> Text? {
   owner = if @stage is :not_begun | :line_added { @from } else { @to }
   if owner == @holder { none } else { owner }
@@ -50,10 +55,16 @@ pub data Trip {
   rang_at: Switch? = none,
 }
 
+fn Trip.queries(self) -> Int { @steps.count(step => step.1.action is :query(_)) }
+
 // The call starts at the first switch of the path, and crosses the others unless it ends sooner.
 // Then it goes to the owner of its routing number, or to the block's holder if it has none. That
 // switch may send it on once more.
 pub fn Network.connect(self, dialed: Str, path: [(Switch, Place)]) -> Trip {
+  // Wherever it starts and whatever the stage, the call rings the customer, for at most one query.
+  claim if north_america.is_national(dialed) { result.rang_at == @live_switch() }
+  claim result.queries() <= 1
+
   var call = Call { dialed }, trip = Trip {}
   for (switch, place) in path {
     if @handle(switch, place, edit call, edit trip) { return trip }
