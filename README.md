@@ -60,6 +60,16 @@ if decision.action is :route_as_dialed and call.is_home(own_numbers) { call.reco
 
 That also sets the indicator, so that no later switch queries the call. Those switches give the reason `found_not_ported`. Keep the test of `is_home`, since other calls that are routed as dialed may still need their query.
 
+## Which line rings
+For `route_as_dialed`, go by the reason, and not by whether your tables have the line. Deciding can't know who holds a block, so that part is yours.
+
+| Reason | What your switch does |
+|-|-|
+| `served_here` | It rings its own line. |
+| `found_not_ported` or `block_closed` | The call is for the block's holder. If that's this switch, it rings its own line. Otherwise it sends the call on toward the holder, **even if it still has the line,** as it may just after a port back. |
+| `left_to_later_switch` | It passes the call on. |
+| `not_national(…)` | It routes the call by its usual rules for such numbers, as for 911. |
+
 ## How it decides
 A call is **home** if its routing number is one of the switch's own. That's so at any place, with or without the indicator, and whether the number arrived with the call or was recorded as this switch's answer. Spaces (U+0020) at either end of either number don't count, and all else must match exactly. An own number that's empty or only spaces matches nothing.
 
@@ -119,11 +129,14 @@ On a path of any length, even if the switches' tables or plans disagree, and som
 - If that switch doesn't take the number for a full national one, the call ends up routed as dialed.
 - No call ends up at a routing number that's empty or only spaces, whatever it arrives with and whatever the registry says.
 
+At each stage of a port, whether from the block's holder, back to it or between two other switches, and on a path of any length:
+- The call rings the line where the registry says that the number lives, and is queried at most once. That's if both switches have marked the number, and each switch goes by "Which line rings".
+
 **Where the proofs stop.** They take your lookup and the registry at their word, and say nothing about time. `decide` waits for your lookup, even for a home call, so have it fail promptly when your tables are down. Sending the query, and routing, delivering or releasing the call, are your code's jobs. The proofs about a path assume that each switch:
 - calls `record_answer` and decides again when it gets an answer.
 - routes the call as dialed, and leaves it unchanged, when `decide` or the query fails.
 - takes the routing number off a home call that's routed as dialed, as shown above.
-- passes the call on unless it's told to deliver or release it. So they don't cover a switch that rings its own line for `route_as_dialed`. An old switch that does so can ring an unused line if the number isn't marked as moving, if its lookup or query fails, or if the number has gone back to its block's holder, so that the registry answers none.
+- passes the call on unless it's told to deliver or release it. Ringing a line for `route_as_dialed` is covered only by the proof about a port.
 
 **Checked by the compiler.** Deciding changes nothing: `decide` only reads the call and has no effect but calling the lookup, and a lookup that would edit your tables or the call, or write a file, doesn't compile. A lookup may read a file, log and print. test/read_only_lookup.sh tries each of these lookups, under `stet test --scripts`.
 

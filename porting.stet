@@ -43,7 +43,8 @@ fn Network.decide_at(self, switch: Switch, place: Place, call: Call) -> Decision
 fn Network.ends_at(self, switch: Switch, decision: Decision) -> Bool {
   match decision.action {
     :deliver(_) | :release => true
-    :route_as_dialed => @has_line(switch)
+    :route_as_dialed => decision.reason is :served_here
+      or (switch == @holder and decision.reason is :found_not_ported | :block_closed)
     :query(_) | :route_to(_) => false
   }
 }
@@ -67,10 +68,15 @@ pub fn Network.connect(self, dialed: Str, path: [(Switch, Place)]) -> Trip {
 
   var call = Call { dialed }, trip = Trip {}
   for (switch, place) in path {
+    invariant call.dialed == dialed and @is_on_course(call, trip)
+
     if @handle(switch, place, edit call, edit trip) { return trip }
   }
 
-  for _ in 0..2 {
+  for hop in 0..2 {
+    invariant call.dialed == dialed and @is_on_course(call, trip)
+    invariant if north_america.is_national(dialed) { hop == 0 or (hop == 1 and call.is_translated) }
+
     switch = Switch.of(call.routing_number else @holder) else return trip
     if @handle(switch, :terminating, edit call, edit trip) { return trip }
   }
@@ -78,8 +84,28 @@ pub fn Network.connect(self, dialed: Str, path: [(Switch, Place)]) -> Trip {
   trip
 }
 
+// Whether the call carries the registry's answer from one query, or nothing from none.
+spec fn Network.is_on_course(self, call: Call, trip: Trip) -> Bool {
+  if call.is_translated {
+    call.routing_number == @registry_answer() and trip.queries() == 1
+  } else {
+    call.routing_number is none and trip.queries() == 0
+  }
+}
+
 // Returns true if the call ends here.
 fn Network.handle(self, switch: Switch, place: Place, edit call: Call, edit trip: Trip) -> Bool {
+  proved require @is_on_course(call, trip)
+
+  claim call.dialed == old call.dialed and @is_on_course(call, trip)
+  claim if north_america.is_national(call.dialed) {
+    if result {
+      trip.rang_at == @live_switch()
+    } else if place == :terminating {
+      call.is_translated and switch != @live_switch()
+    }
+  }
+
   var decision = @decide_at(switch, place, call)
   trip.steps.push((switch, decision))
   if decision.action is :query(_) {
