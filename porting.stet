@@ -13,7 +13,14 @@ pub type Switch = Text where not it.is_empty() and not it.has(' ')
 pub type Stage = not_begun | line_added | registry_changed | line_dropped
 
 // One number's port from one switch to another. Either of them may hold the block, which is open.
-pub data Network { holder: Switch, from: Switch, to: Switch, stage: Stage }
+pub data Network {
+  holder: Switch,
+  from: Switch,
+  to: Switch,
+  stage: Stage,
+  // The switches that have marked the number as moving.
+  marked: List<Switch>,
+}
 
 // Where the registry says that the number lives.
 spec fn Network.live_switch(self) -> Switch {
@@ -29,11 +36,18 @@ fn Network.has_line(self, switch: Switch) -> Bool {
   (switch == @from and @stage != :line_dropped) or (switch == @to and @stage != :not_begun)
 }
 
+// Whether README.md has this switch mark the number at this stage.
+fn Network.must_mark(self, switch: Switch) -> Bool {
+  switch == @from and @stage is :line_added | :registry_changed
+}
+
+spec fn Network.has_its_marks(self) -> Bool { @marked.has(@from) and @marked.has(@to) }
+
 fn Network.decide_at(self, switch: Switch, place: Place, call: Call) -> Decision {
   listing = Listing {
     is_block_open: true,
     is_served_here: @has_line(switch),
-    is_moving: switch == @from or switch == @to,
+    is_moving: @marked.has(switch),
   }
 
   portability.decide(call, place, north_america, _ => listing, OwnNumbers.of([switch]))
@@ -63,7 +77,10 @@ fn Trip.queries(self) -> Int { @steps.count(step => step.1.action is :query(_)) 
 // switch may send it on once more.
 pub fn Network.connect(self, dialed: Str, path: [(Switch, Place)]) -> Trip {
   // Wherever it starts and whatever the stage, the call rings the customer, for at most one query.
-  claim if north_america.is_national(dialed) { result.rang_at == @live_switch() }
+  claim if north_america.is_national(dialed) and @has_its_marks() {
+    result.rang_at == @live_switch()
+  }
+
   claim result.queries() <= 1
 
   var call = Call { dialed }, trip = Trip {}
@@ -75,7 +92,9 @@ pub fn Network.connect(self, dialed: Str, path: [(Switch, Place)]) -> Trip {
 
   for hop in 0..2 {
     invariant call.dialed == dialed and @is_on_course(call, trip)
-    invariant if north_america.is_national(dialed) { hop == 0 or (hop == 1 and call.is_translated) }
+    invariant if north_america.is_national(dialed) and @has_its_marks() {
+      hop == 0 or (hop == 1 and call.is_translated)
+    }
 
     switch = Switch.of(call.routing_number else @holder) else return trip
     if @handle(switch, :terminating, edit call, edit trip) { return trip }
@@ -98,7 +117,7 @@ fn Network.handle(self, switch: Switch, place: Place, edit call: Call, edit trip
   proved require @is_on_course(call, trip)
 
   claim call.dialed == old call.dialed and @is_on_course(call, trip)
-  claim if north_america.is_national(call.dialed) {
+  claim if north_america.is_national(call.dialed) and @has_its_marks() {
     if result {
       trip.rang_at == @live_switch()
     } else if place == :terminating {

@@ -11,7 +11,7 @@ const to_a = Decision { action: :route_to(a), reason: :already_translated }
 const delivered = Decision { action: :deliver(number), reason: :arrived }
 
 fn porting(from: Switch, to: Switch, stage: Stage) -> Network {
-  Network { holder: h, from, to, stage }
+  Network { holder: h, from, to, stage, marked: [from, to] }
 }
 
 fn Network.call_from(self, switch: Switch) -> Trip { @connect(number, [(switch, :next_to_last)]) }
@@ -27,4 +27,20 @@ test "until the registry has a port back, calls are delivered at the old switch"
   expect network.call_from(a) == Trip { steps: [(a, queried), (a, delivered)], rang_at: a }
   expect network.call_from(h)
     == Trip { steps: [(h, queried), (h, to_a), (a, delivered)], rang_at: a }
+}
+
+test "with just the marks that README.md asks for, the new line doesn't ring before the port" {
+  var network = porting(h, a, :line_added)
+  network.marked = [h, a, b].filter(switch => network.must_mark(switch))
+  expect network.call_from(a).rang_at == h
+}
+
+test "a number that's leaving its block's holder rings where the registry says, after one query" {
+  (stage, switch, decision) =
+    each<(Stage, Switch, Decision)>((:line_added, h, not_ported), (:registry_changed, a, delivered))
+
+  trip = porting(h, a, stage).call_from(each(a, b, h))
+  expect trip.rang_at == switch
+  expect trip.steps.last() == (switch, decision)
+  expect trip.queries() == 1
 }
