@@ -41,7 +41,10 @@ fn Network.must_mark(self, switch: Switch) -> Bool {
   switch == @from and @stage is :line_added | :registry_changed
 }
 
-spec fn Network.has_its_marks(self) -> Bool { @marked.has(@from) and @marked.has(@to) }
+// Any other marks are allowed, so a switch may mark as early and clear as late as it likes.
+spec fn Network.follows_readme(self) -> Bool {
+  every switch in [@from, @to] { @marked.has(switch) or not @must_mark(switch) }
+}
 
 fn Network.decide_at(self, switch: Switch, place: Place, call: Call) -> Decision {
   listing = Listing {
@@ -77,7 +80,7 @@ fn Trip.queries(self) -> Int { @steps.count(step => step.1.action is :query(_)) 
 // switch may send it on once more.
 pub fn Network.connect(self, dialed: Str, path: [(Switch, Place)]) -> Trip {
   // Wherever it starts and whatever the stage, the call rings the customer, for at most one query.
-  claim if north_america.is_national(dialed) and @has_its_marks() {
+  claim if north_america.is_national(dialed) and @follows_readme() {
     result.rang_at == @live_switch()
   }
 
@@ -92,7 +95,7 @@ pub fn Network.connect(self, dialed: Str, path: [(Switch, Place)]) -> Trip {
 
   for hop in 0..2 {
     invariant call.dialed == dialed and @is_on_course(call, trip)
-    invariant if north_america.is_national(dialed) and @has_its_marks() {
+    invariant if north_america.is_national(dialed) and @follows_readme() {
       hop == 0 or (hop == 1 and call.is_translated)
     }
 
@@ -117,7 +120,7 @@ fn Network.handle(self, switch: Switch, place: Place, edit call: Call, edit trip
   proved require @is_on_course(call, trip)
 
   claim call.dialed == old call.dialed and @is_on_course(call, trip)
-  claim if north_america.is_national(call.dialed) and @has_its_marks() {
+  claim if north_america.is_national(call.dialed) and @follows_readme() {
     if result {
       trip.rang_at == @live_switch()
     } else if place == :terminating {
