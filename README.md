@@ -45,10 +45,8 @@ demo/main.stet follows five calls through three switches, of which one is delive
 - **The call:** `dialed`, and any `routing_number` and `is_translated` indicator that earlier switches attached. Take off a trunk prefix or a country code first, since nothing is stripped for you: in North America, `12125550123` and `+12125550123` aren't queried.
 - **The switch's place:** `:upstream`, `:next_to_last` or `:terminating`. An originating switch is `:next_to_last` on a local call, and `:upstream` if it hands the call to a long-distance carrier.
 - **The numbering plan:** `north_america`, or your country's lengths, as in `Plan { shortest: 9, longest: 10 }`. Only digits and length are checked, so have your lookup say that a block it doesn't know is closed. A plan's lengths must leave out your country's emergency numbers for them to be safe, since they skip the lookup only by not being full national numbers. If a plan allows three digits, 911 is looked up, fails while your tables are down, is queried if the lookup calls its block open, and is released if it comes home to a switch that doesn't serve it.
-- **The lookup,** which is given the whole dialed number. `is_served_here` is about that number, so it's false once the number has been ported away. `is_reserved_here` says that the number belongs to this switch but isn't in service, as before a new line is connected. It's false if you leave it out, and matters only to home calls. `is_moving` says that the number's customer is changing carriers (below), and is also false if you leave it out. If the lookup fails, `decide` fails in the same way, unless the call is home.
+- **The lookup,** which is given the whole dialed number. `is_served_here` is about that number, so it's false once the number has been ported away. `is_reserved_here` says that the number belongs to this switch but isn't in service, as before a new line is connected. It's false if you leave it out, and matters only to home calls. `is_moving` says that the number's customer is changing carriers (see "Porting a number"), and is also false if you leave it out. If the lookup fails, `decide` fails in the same way, unless the call is home.
 - **The switch's own routing numbers,** as in `OwnNumbers.of(["6465550000", "6465559999"])`. Make that once, and pass it with every call. If you leave it out, no call is home.
-
-**Mark a number as moving before its port, and clear the mark once the switch's tables have caught up.** The registry changes first, and the old switch keeps the line for some hours more, so its other customers would ring a line that nobody uses. While your lookup says `is_moving: true`, the switch queries at any place, even if it serves the number. Marking early is safe, since the call goes by the registry's answer, but each call costs a query until you clear the mark. The mark does nothing in a block that's closed to porting, so open the block first. Nor does it affect a call that already has a routing number or the indicator, even one that's home.
 
 **If your query gets no answer,** don't call `record_answer`. Passing it none says that the number isn't ported, and no later switch would ask. Pass the call on as it came, and a later switch can still query. The same goes for a lookup that fails.
 
@@ -69,6 +67,18 @@ For `route_as_dialed`, go by the reason, and not by whether your tables have the
 | `found_not_ported` or `block_closed` | The call is for the block's holder. If that's this switch, it rings its own line. Otherwise it sends the call on toward the holder, **even if it still has the line,** as it may just after a port back. |
 | `left_to_later_switch` | It passes the call on. |
 | `not_national(…)` | It routes the call by its usual rules for such numbers, as for 911. |
+
+## Porting a number
+During a port, two switches have the line, and only the registry knows which is live. While your lookup says `is_moving: true`, the switch queries at any place, even if it serves the number. So keep to this order, for a port back too:
+1. Open the block in every switch's tables, since the mark does nothing in a closed block.
+2. **Mark the number as moving at both the old switch and the new one, before either one's tables or the registry change.** Without its mark, the new switch would ring its line too soon for its own customers' calls, and the old one would ring its line after the customer has left.
+3. Add the line at the new switch.
+4. Change the registry. Any sooner, and calls would find no line at the new switch.
+5. Drop the line at the old switch. Any sooner, and calls would find no line there.
+
+**The new switch may clear its mark** once it has the line and the registry has changed (step 4). **The old switch may clear its mark** once the registry has changed and it has dropped the line (step 5). If a port is called off, the new switch drops the line before it clears its mark.
+
+Marking early or clearing late is safe, since the call goes by the registry's answer, but each call costs a query meanwhile. The mark doesn't affect a call that already has a routing number or the indicator, even one that's home. So a call that got its answer just before the registry changed still goes to the old switch.
 
 ## How it decides
 A call is **home** if its routing number is one of the switch's own. That's so at any place, with or without the indicator, and whether the number arrived with the call or was recorded as this switch's answer. Spaces (U+0020) at either end of either number don't count, and all else must match exactly. An own number that's empty or only spaces matches nothing.
@@ -130,7 +140,7 @@ On a path of any length, even if the switches' tables or plans disagree, and som
 - No call ends up at a routing number that's empty or only spaces, whatever it arrives with and whatever the registry says.
 
 At each stage of a port, whether from the block's holder, back to it or between two other switches, and on a path of any length:
-- The call rings the line where the registry says that the number lives, and is queried at most once. That's if both switches have marked the number, and each switch goes by "Which line rings".
+- The call rings the line where the registry says that the number lives, and is queried at most once. That's if the switches go by "Which line rings" and "Porting a number", however early they mark or late they clear.
 
 **Where the proofs stop.** They take your lookup and the registry at their word, and say nothing about time. `decide` waits for your lookup, even for a home call, so have it fail promptly when your tables are down. Sending the query, and routing, delivering or releasing the call, are your code's jobs. The proofs about a path assume that each switch:
 - calls `record_answer` and decides again when it gets an answer.

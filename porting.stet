@@ -38,7 +38,11 @@ fn Network.has_line(self, switch: Switch) -> Bool {
 
 // Whether README.md has this switch mark the number at this stage.
 fn Network.must_mark(self, switch: Switch) -> Bool {
-  switch == @from and @stage is :line_added | :registry_changed
+  match @stage {
+    :not_begun | :line_dropped => false
+    :line_added => switch == @from or switch == @to
+    :registry_changed => switch == @from
+  }
 }
 
 // Any other marks are allowed, so a switch may mark as early and clear as late as it likes.

@@ -44,3 +44,24 @@ test "a number that's leaving its block's holder rings where the registry says, 
   expect trip.steps.last() == (switch, decision)
   expect trip.queries() == 1
 }
+
+test "a number that moves between two other switches rings its live line at every stage" {
+  (network, live_switch) = each<(Network, Switch)>(
+    (porting(a, b, :not_begun), a),
+    (porting(a, b, :line_added), a),
+    (porting(a, b, :registry_changed), b),
+    (porting(a, b, :line_dropped), b),
+    (Network { ..porting(a, b, :line_dropped), marked: [] }, b),
+  )
+
+  trip = network.call_from(each(h, a, b))
+  expect trip.rang_at == live_switch
+  expect trip.steps.all(step => step.1.action != :release)
+  expect trip.queries() <= 1
+}
+
+test "the old switch can't clear its mark while it has the line, though the new one can" {
+  network = porting(a, b, :registry_changed)
+  expect Network { ..network, marked: [a] }.call_from(each(h, a, b)).rang_at == b
+  expect Network { ..network, marked: [b] }.call_from(a).rang_at == a
+}
