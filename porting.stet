@@ -20,6 +20,8 @@ pub data Network {
   stage: Stage,
   // The switches that have marked the number as moving.
   marked: List<Switch>,
+  // The switches that tell `decide` their own routing number.
+  named: List<Switch>,
 }
 
 // Where the registry says that the number lives.
@@ -45,9 +47,14 @@ fn Network.must_mark(self, switch: Switch) -> Bool {
   }
 }
 
+// Whether README.md has this switch name its own routing number.
+fn Network.must_name(self, _switch: Switch) -> Bool { false }
+
 // Any other marks are allowed, so a switch may mark as early and clear as late as it likes.
 spec fn Network.follows_readme(self) -> Bool {
-  every switch in [@from, @to] { @marked.has(switch) or not @must_mark(switch) }
+  every switch in [@from, @to] {
+    (@marked.has(switch) or not @must_mark(switch)) and @named.has(switch)
+  }
 }
 
 fn Network.decide_at(self, switch: Switch, place: Place, call: Call) -> Decision {
@@ -57,7 +64,8 @@ fn Network.decide_at(self, switch: Switch, place: Place, call: Call) -> Decision
     is_moving: @marked.has(switch),
   }
 
-  portability.decide(call, place, north_america, _ => listing, OwnNumbers.of([switch]))
+  own_numbers = if @named.has(switch) { OwnNumbers.of([switch]) } else { OwnNumbers.of([]) }
+  portability.decide(call, place, north_america, _ => listing, own_numbers)
 }
 
 // Whether the call ends at this switch, and isn't passed on.

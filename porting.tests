@@ -11,7 +11,7 @@ const to_a = Decision { action: :route_to(a), reason: :already_translated }
 const delivered = Decision { action: :deliver(number), reason: :arrived }
 
 fn porting(from: Switch, to: Switch, stage: Stage) -> Network {
-  Network { holder: h, from, to, stage, marked: [from, to] }
+  Network { holder: h, from, to, stage, marked: [from, to], named: [h, a, b] }
 }
 
 fn Network.call_from(self, switch: Switch) -> Trip { @connect(number, [(switch, :next_to_last)]) }
@@ -64,4 +64,16 @@ test "the old switch can't clear its mark while it has the line, though the new 
   network = porting(a, b, :registry_changed)
   expect Network { ..network, marked: [a] }.call_from(each(h, a, b)).rang_at == b
   expect Network { ..network, marked: [b] }.call_from(a).rang_at == a
+}
+
+test "with just the names that README.md asks for, a switch that marks early delivers the call" {
+  var network = porting(a, b, :not_begun)
+  network.named = [h, a, b].filter(switch => network.must_name(switch))
+  expect network.call_from(a) == Trip { steps: [(a, queried), (a, delivered)], rang_at: a }
+}
+
+test "a switch that marks a number and names no routing numbers is sent to itself" {
+  trip = Network { ..porting(a, b, :not_begun), named: [h, b] }.call_from(a)
+  expect trip.steps.first_items(2) == [(a, queried), (a, to_a)]
+  expect trip.rang_at is none
 }
