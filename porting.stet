@@ -50,10 +50,11 @@ fn Network.must_mark(self, switch: Switch) -> Bool {
 // Whether README.md has this switch name its own routing number.
 fn Network.must_name(self, _switch: Switch) -> Bool { false }
 
-// Any other marks are allowed, so a switch may mark as early and clear as late as it likes.
+// Nothing more is assumed, so a switch may mark as early and clear as late as it likes.
 spec fn Network.follows_readme(self) -> Bool {
   every switch in [@from, @to] {
-    (@marked.has(switch) or not @must_mark(switch)) and @named.has(switch)
+    (@marked.has(switch) or not @must_mark(switch))
+      and (@named.has(switch) or not @must_name(switch))
   }
 }
 
