@@ -15,7 +15,7 @@
 8. What isn't a full national number by the plan, such as 911 in North America, is never held up by the lookup or by a query.
 9. A plan has at least one valid length, and none below one.
 10. No call is ever sent to a routing number that's empty or only spaces.
-11. A switch is never told to route a call to one of its own routing numbers. A call that carries one is *home*.
+11. A switch is never told to route a call to a routing number that it has named as its own. A call that carries one is *home*.
 12. A call is released only if it's home, and the lookup has said that this switch doesn't serve the number.
 13. On a whole path, a call that comes home to the switch that serves its number, and takes that for a full national one, is delivered, even if that switch's tables are down, with at most one answered query.
 14. A call to a number that the lookup says is *moving* is never routed as dialed merely because this switch serves it, or because the query is a later switch's job. Unless rule 1, 2 or 3 forbids it, the switch queries, with the reason `moving`.

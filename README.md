@@ -46,7 +46,7 @@ demo/main.stet follows five calls through three switches, of which one is delive
 - **The switch's place:** `:upstream`, `:next_to_last` or `:terminating`. An originating switch is `:next_to_last` on a local call, and `:upstream` if it hands the call to a long-distance carrier.
 - **The numbering plan:** `north_america`, or your country's lengths, as in `Plan { shortest: 9, longest: 10 }`. Only digits and length are checked, so have your lookup say that a block it doesn't know is closed. A plan's lengths must leave out your country's emergency numbers for them to be safe, since they skip the lookup only by not being full national numbers. If a plan allows three digits, 911 is looked up, fails while your tables are down, is queried if the lookup calls its block open, and is released if it comes home to a switch that doesn't serve it.
 - **The lookup,** which is given the whole dialed number. `is_served_here` is about that number, so it's false once the number has been ported away. `is_reserved_here` says that the number belongs to this switch but isn't in service, as before a new line is connected. It's false if you leave it out, and matters only to home calls. `is_moving` says that the number's customer is changing carriers (see "Porting a number"), and is also false if you leave it out. If the lookup fails, `decide` fails in the same way, unless the call is home.
-- **The switch's own routing numbers,** as in `OwnNumbers.of(["6465550000", "6465559999"])`. Make that once, and pass it with every call. If you leave it out, no call is home.
+- **The switch's own routing numbers,** as in `OwnNumbers.of(["6465550000", "6465559999"])`. Make that once, and pass it with every call. If you leave it out, no call is home. A switch that marks numbers as moving must name them all.
 
 **If your query gets no answer,** don't call `record_answer`. Passing it none says that the number isn't ported, and no later switch would ask. Pass the call on as it came, and a later switch can still query. The same goes for a lookup that fails.
 
@@ -78,7 +78,9 @@ During a port, two switches have the line, and only the registry knows which is 
 
 **The new switch may clear its mark** once it has the line and the registry has changed (step 4). **The old switch may clear its mark** once the registry has changed and it has dropped the line (step 5). If a port is called off, the new switch drops the line before it clears its mark.
 
-Marking early or clearing late is safe, since the call goes by the registry's answer, but each call costs a query meanwhile. The mark doesn't affect a call that already has a routing number or the indicator, even one that's home. So a call that got its answer just before the registry changed still goes to the old switch.
+**A switch that marks numbers must name all its own routing numbers,** and go on naming them after the port. Deciding can't know a number that it wasn't given. So if the registry answers with one that you left out, as it may for any customer who has ported in, the switch is told to `route_to` itself, and the call isn't delivered.
+
+With them named, marking early or clearing late is safe, since the call goes by the registry's answer, but each call costs a query meanwhile. The mark doesn't affect a call that already has a routing number or the indicator, even one that's home. So a call that got its answer just before the registry changed still goes to the old switch.
 
 ## How it decides
 A call is **home** if its routing number is one of the switch's own. That's so at any place, with or without the indicator, and whether the number arrived with the call or was recorded as this switch's answer. Spaces (U+0020) at either end of either number don't count, and all else must match exactly. An own number that's empty or only spaces matches nothing.
@@ -116,7 +118,7 @@ A routing number that's empty or only spaces (U+0020) counts as none throughout 
 For every call, place, plan and list of own routing numbers, and whatever the lookup answers:
 - A call that carries a routing number or the indicator is never queried. If it carries a routing number and isn't home, it's routed there.
 - A call is home just when its routing number matches one that the switch named, as described above.
-- A switch is never told to route a call to one of its own routing numbers.
+- A switch is never told to route a call to a routing number that it named as its own.
 - A call is released only if it's home, and the lookup has said that this switch doesn't serve the number.
 - No call is sent to a routing number that's empty or only spaces. Such a call gets the action, the reason and the use of the lookup that it would with no routing number.
 - A number is never queried if the lookup says that its block is closed.

@@ -47,8 +47,8 @@ fn Network.must_mark(self, switch: Switch) -> Bool {
   }
 }
 
-// Whether README.md has this switch name its own routing number.
-fn Network.must_name(self, _switch: Switch) -> Bool { false }
+// README.md has a switch that marks numbers name its own routing number, after the port too.
+fn Network.must_name(self, switch: Switch) -> Bool { switch == @from or switch == @to }
 
 // Nothing more is assumed, so a switch may mark as early and clear as late as it likes.
 spec fn Network.follows_readme(self) -> Bool {
@@ -59,6 +59,17 @@ spec fn Network.follows_readme(self) -> Bool {
 }
 
 fn Network.decide_at(self, switch: Switch, place: Place, call: Call) -> Decision {
+  // A call that carries the registry's answer goes to the switch that it names, and no further.
+  claim if north_america.is_national(call.dialed)
+      and @follows_readme()
+      and @registry_answer() is not none
+      and call.routing_number == @registry_answer() {
+    result.action
+      == if switch == @live_switch() { :deliver(call.dialed) } else { :route_to(@live_switch()) }
+  }
+
+  proof has_no_padding(switch)
+  proof has_no_padding(@live_switch())
   listing = Listing {
     is_block_open: true,
     is_served_here: @has_line(switch),
@@ -152,4 +163,8 @@ fn Network.handle(self, switch: Switch, place: Place, edit call: Call, edit trip
   if not @ends_at(switch, decision) { return false }
   if decision.action != :release and @has_line(switch) { trip.rang_at = switch }
   true
+}
+
+proof fn has_no_padding(switch: Switch) {
+  claim switch.trim_chars(" ") == switch and not portability.leads_nowhere(switch)
 }
