@@ -73,6 +73,16 @@ spec fn unpadded(number: [u8]) -> [u8] {
   number
 }
 
+// Nothing that a neighbor sends can start a new line in a call record, or hide a part of one.
+pub proof fn prints_as_one_line(decision: Decision) {
+  claim is_printable("{decision.action}")
+  claim is_printable("{decision}")
+}
+
+spec fn is_printable(text: [u8]) -> Bool {
+  every byte in text { ' ' <= byte <= '~' }
+}
+
 // Stands for any lookup. It may give any answer or fail, and needn't do the same twice.
 pub port Tables {
   look_up(number: Str) readonly -> Listing fails TablesDown

@@ -23,3 +23,30 @@ test "a routing number prints with a code for each backslash, and for all but pr
 
   expect "{decide_translated(routing_number).action}" == "route to {printed}"
 }
+
+fn read_back(printed: Str) -> Text? {
+  parts = printed.split('\\').list()
+  var text = Text(parts[0])
+  for part in parts[1..] {
+    (code, rest) = (try part.strip_prefix(`u{`)).cut('}')
+    text.push_char(try Char.of(u32(try code.parse_digits(16))))
+    text.add(try rest)
+  }
+
+  text
+}
+
+test "a printed action is printable, and tells exactly what it holds" (chars: List<Char>) {
+  var held = ""
+  for char in chars { held.push_char(char) }
+
+  (action, verb) = each(
+    (Action.route_to(held), "route to "),
+    (Action.query(held), "query "),
+    (Action.deliver(held), "deliver "),
+  )
+
+  printed = "{action}"
+  expect printed.bytes.all(byte => ' ' <= byte <= '~')
+  expect read_back(printed) == verb + held
+}
