@@ -21,6 +21,7 @@
 14. A call to a number that the lookup says is *moving* is never routed as dialed merely because this switch serves it, or because the query is a later switch's job. Unless rule 1, 2 or 3 forbids it, the switch queries, with the reason `moving`.
 15. A number isn't moving unless the lookup says so, and the rule for moving numbers changes no decision about any other.
 16. If switches follow README.md, and their lookups and queries are answered, a call at any stage of a port rings the line where the registry says that the number lives.
+17. A printed action or decision is always one line of printable ASCII.
 
 ## Other rules
 - A switch has no limit on how many routing numbers it names, and may name one twice. Two switches may name the same one, and the call is then home at the first that it reaches.

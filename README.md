@@ -114,6 +114,8 @@ For any other call, the first row of this table that fits applies.
 
 A routing number that's empty or only spaces (U+0020) counts as none throughout this page, whether it arrived with the call or was recorded as the registry's answer. Another switch's number, with any other character in it, is followed exactly as it came, with its spaces. That includes tabs and zeros, since the package can't know every network's filler. So if a neighbor or your registry fills an unused field with anything but spaces, pass none in its place.
 
+**A printed action or decision is one line of printable ASCII,** so a neighbor can't forge a line in your call records. Each character of its number that's outside U+0020 to U+007E, and each backslash, appears as `\u{…}`, with its code in lowercase hexadecimal and no leading zeros. So a newline is `\u{a}`. The action itself holds the routing number exactly as it came, as does the `Call`, so print the action or the decision, and not the number or the call.
+
 ## What's proved
 For every call, place, plan and list of own routing numbers, and whatever the lookup answers:
 - A call that carries a routing number or the indicator is never queried. If it carries a routing number and isn't home, it's routed there.
@@ -128,6 +130,7 @@ For every call, place, plan and list of own routing numbers, and whatever the lo
 - The lookup is called at most once, with the dialed number, and only if that's a full national number. A call with a routing number or the indicator is looked up only if it's home.
 - `decide` fails just when the lookup does and the call isn't home. So a failing lookup never stops a translated call.
 - If the plan's `shortest` is more than 3, 911 is never looked up or queried. It's routed as dialed, unless it carries another switch's routing number, which it follows as any call does.
+- Any action or decision prints as one line of printable ASCII.
 - Every `Plan` has `1 <= shortest <= longest`, and any such lengths make one.
 - Any dialed text, routing number and indicator make a `Call`, and any answer can be recorded on it.
 - The package's own code never panics or loops forever, apart from refusing a bad `Plan` (below). Your lookup still can.
@@ -154,4 +157,4 @@ At each stage of a port, whether from the block's holder, back to it or between 
 
 **Checked at run time.** Making a `Plan` without `1 <= shortest <= longest` panics, so test lengths that come from a configuration file first.
 
-**Only tested.** That the failure which reaches you is the lookup's own, that an importer can reach the names above, what it means to leave out `is_reserved_here`, `is_moving` or the own routing numbers, how a decision prints, and the demo.
+**Only tested.** That the failure which reaches you is the lookup's own, that an importer can reach the names above, what it means to leave out `is_reserved_here`, `is_moving` or the own routing numbers, the words and escapes that a decision prints with, and the demo.

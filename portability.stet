@@ -97,13 +97,36 @@ pub type Action =
 Action is Shown {
   fn text(self) -> Text {
     match self {
-      :query(number) => "query {number}"
+      :query(number) => "query {escape(number)}"
       :route_as_dialed => "route as dialed"
-      :route_to(routing_number) => "route to {routing_number}"
-      :deliver(number) => "deliver {number}"
+      :route_to(routing_number) => "route to {escape(routing_number)}"
+      :deliver(number) => "deliver {escape(number)}"
       :release => "release"
     }
   }
+}
+
+// A routing number is whatever a neighbor sent, so printed as it came, it could forge a line in a
+// call record. Backslashes are escaped too, so that it can't forge an escape.
+fn escape(number: Str) -> Text {
+  claim is_printable(result)
+
+  var printed = ""
+  for char in number.chars {
+    invariant is_printable(printed)
+
+    if char is ' '..='~' and char != '\\' {
+      printed.push_char(char)
+    } else {
+      printed.add("\\u\{{Int(char).hex(1)}\}")
+    }
+  }
+
+  printed
+}
+
+internal spec fn is_printable(text: [u8]) -> Bool {
+  every byte in text { ' ' <= byte <= '~' }
 }
 
 pub type Reason =

@@ -6,7 +6,9 @@ must be proved
 // This refuses a `require` in the package, which its own `must not panic` would leave to callers.
 must not panic
 
-import ./portability { Action, Call, Decision, Listing, OwnNumbers, Place, Plan, leads_nowhere }
+import ./portability {
+  Action, Call, Decision, Listing, OwnNumbers, Place, Plan, is_printable, leads_nowhere,
+}
 
 // No plan takes an empty number for a national one, or has no valid length at all, which would
 // leave every ported number without its calls.
@@ -77,10 +79,6 @@ spec fn unpadded(number: [u8]) -> [u8] {
 pub proof fn prints_as_one_line(decision: Decision) {
   claim is_printable("{decision.action}")
   claim is_printable("{decision}")
-}
-
-spec fn is_printable(text: [u8]) -> Bool {
-  every byte in text { ' ' <= byte <= '~' }
 }
 
 // Stands for any lookup. It may give any answer or fail, and needn't do the same twice.
