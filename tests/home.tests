@@ -159,3 +159,29 @@ test "the new actions and reasons print as plain sentences" {
   expect "{Reason.unchecked}"
     == "the call was routed to this switch, and the number couldn't be looked up"
 }
+
+test "the next switch doesn't say that a query was made for a home call that lost its number" {
+  (dialed, why) = each(
+    ("911", "is shorter than a national number"),
+    ("12125550123", "is longer than a national number"),
+    ("*69", "isn't all digits"),
+  )
+
+  var call = ported(dialed)
+  expect decide(call).action == :route_as_dialed
+
+  call.record_answer(each<Text?>(none, "   "))
+  expect "{decide(call, each(Place.all), ["3125550000"])}"
+    == "route as dialed, because the number {why}"
+  expect Tables.look_up never called
+}
+
+test "the next switch takes the indicator at its word for a national number" {
+  expect decide(Call { dialed: "2125550188", is_translated: true }, own: ["3125550000"])
+    == Decision { action: :route_as_dialed, reason: :found_not_ported }
+}
+
+test "911 follows another switch's routing number" {
+  expect decide(ported("911"), own: ["3125550000"])
+    == Decision { action: :route_to("6465550000"), reason: :already_translated }
+}
