@@ -222,6 +222,12 @@ pub fn decide<E>(
   // A call such as 911 is never held up by the lookup, or by a query.
   claim if not plan.is_national(call.dialed) { succeeds and result.action is not :query(_) }
 
+  // Nor is it said to have been looked up or queried. It follows a routing number, or else the
+  // reason is what's wrong with it.
+  claim if succeeds and not plan.is_national(call.dialed) {
+    result.action is :route_to(_) or result.reason is :not_national(_)
+  }
+
   if call.is_home(own_numbers) { return decide_at_home(call.dialed, plan, look_up) }
 
   if call.routing_number is some(number) and number.bytes.any(byte => byte != ' ') {
