@@ -10,7 +10,7 @@
 3. Only a full national number of valid length is queried, and the registry gets exactly what was dialed.
 4. Deciding never changes the block table or the call.
 5. A customer who has changed carriers still gets their calls: the query isn't skipped by every switch on the path, and its answer isn't ignored.
-6. The reason that's given for a decision is true.
+6. The reason that's given for a decision is true, taking the indicator at its word for a full national number. No switch says that a query found a number unported when it isn't a full national number there.
 7. A customer who hasn't changed carriers still gets their calls, which are routed as dialed.
 8. What isn't a full national number by the plan, such as 911 in North America, is never held up by the lookup or by a query.
 9. A plan has at least one valid length, and none below one.

@@ -56,7 +56,7 @@ demo/main.stet follows five calls through three switches, of which one is delive
 if decision.action is :route_as_dialed and call.is_home(own_numbers) { call.record_answer(none) }
 ```
 
-That also sets the indicator, so that no later switch queries the call. Those switches give the reason `found_not_ported`. Keep the test of `is_home`, since other calls that are routed as dialed may still need their query.
+That also sets the indicator, so that no later switch queries the call. Those switches give the reason `not_national(…)`, as yours did. But one whose plan does allow the number can only take the indicator at its word, so it says `found_not_ported`, though there may have been no query. Keep the test of `is_home`, since other calls that are routed as dialed may still need their query.
 
 ## Which line rings
 For `route_as_dialed`, go by the reason, and not by whether your tables have the line. Deciding can't know who holds a block, so that part is yours.
@@ -103,8 +103,8 @@ For any other call, the first row of this table that fits applies.
 |-|-|-|
 | The call has a routing number and the indicator | `route_to(routing number)` | `already_translated` |
 | It has just a routing number | `route_to(routing number)` | `routing_number_without_indicator` |
-| It has just the indicator | `route_as_dialed` | `found_not_ported` |
 | What was dialed isn't a full national number | `route_as_dialed` | `not_national(…)`, with `not_digits`, `too_short` or `too_long` |
+| The call has just the indicator | `route_as_dialed` | `found_not_ported` |
 | The block is closed to porting | `route_as_dialed` | `block_closed` |
 | The number is moving | `query(dialed number)` | `moving` |
 | This switch serves the number | `route_as_dialed` | `served_here` |
@@ -127,6 +127,7 @@ For every call, place, plan and list of own routing numbers, and whatever the lo
 - If the lookup is asked about a call that isn't home, and says that the number is moving and its block is open, the call is queried, at any place and whether or not this switch serves the number.
 - A query holds exactly the dialed number, which is all digits and has a length that the plan allows. With `north_america`, that's ten digits.
 - The action and the reason are those of the first row that fits in the call's table.
+- A switch never says that a query found a number unported, unless it's a full national number by that switch's plan.
 - The lookup is called at most once, with the dialed number, and only if that's a full national number. A call with a routing number or the indicator is looked up only if it's home.
 - `decide` fails just when the lookup does and the call isn't home. So a failing lookup never stops a translated call.
 - If the plan's `shortest` is more than 3, 911 is never looked up or queried. It's routed as dialed, unless it carries another switch's routing number, which it follows as any call does.

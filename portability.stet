@@ -241,8 +241,9 @@ pub fn decide<E>(
     }
   }
 
-  if call.is_translated { return as_dialed(:found_not_ported) }
+  // The flaw comes first, since a home call such as 911 gets the indicator without a query.
   if plan.find_flaw(call.dialed) is some(flaw) { return as_dialed(:not_national(flaw)) }
+  if call.is_translated { return as_dialed(:found_not_ported) }
 
   listing = look_up(call.dialed)
   if not listing.is_block_open { return as_dialed(:block_closed) }

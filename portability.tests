@@ -132,9 +132,16 @@ test "a plan that allows three digits makes 911 a national number" {
 }
 
 test "a number that was found not to be ported isn't queried again" {
-  dialed = each(number, "911")
+  (dialed, reason) =
+    each((number, Reason.found_not_ported), ("911", Reason.not_national(:too_short)))
   call = Call { dialed, routing_number: each(none, some("")), is_translated: true }
-  expect outcome(call, each(Place.all), each_listing()) == (:route_as_dialed, :found_not_ported)
+  expect outcome(call, each(Place.all), each_listing()) == (:route_as_dialed, reason)
+}
+
+test "a switch whose plan allows 911 can only take the indicator at its word" {
+  call = Call { dialed: "911", is_translated: true }
+  expect decide(call, each(Place.all), Plan { shortest: 3, longest: 10 }, broken_lookup)
+    == Decision { action: :route_as_dialed, reason: :found_not_ported }
 }
 
 test "once the registry's answer is recorded, every switch follows it" {

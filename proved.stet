@@ -144,10 +144,12 @@ pub fn decide_by_tables(call: Call, place: Place, plan: Plan, named: [Text]) -> 
     match result.reason {
       :already_translated => result.action is :route_to(_) and call.is_translated
       :routing_number_without_indicator => result.action is :route_to(_) and not call.is_translated
-      :found_not_ported =>
-        result.action is :route_as_dialed and call.is_translated and is_absent(call.routing_number)
+      :found_not_ported => result.action is :route_as_dialed
+        and call.is_translated
+        and is_absent(call.routing_number)
+        and plan.is_national(call.dialed)
       :not_national(flaw) => result.action is :route_as_dialed
-        and (is_unqueried(call) or is_home)
+        and (is_absent(call.routing_number) or is_home)
         and plan.find_flaw(call.dialed) == flaw
       :block_closed => result.action is :route_as_dialed
         and last Tables.look_up returned listing
