@@ -1,8 +1,7 @@
 # Notes
 
 ## Open questions about the spec
-1. Should a moving number in a closed block be queried? The ticket says that the switch asks the registry rather than go by its own tables, but SPEC.md says that a number in a closed block is never queried (rule 2), and the ticket doesn't name that rule. So the call is routed as dialed, with the reason `block_closed`. The price is that a mark does nothing until the switch's tables have the block open.
-2. Should a home call to a moving number be queried? The lookup is called for it, and can say that it's moving, but the call carries a routing number, so rule 1 forbids a query. It's delivered or released as any home call is. The price is that a call which got its answer just before the registry changed can still ring the old line.
+None.
 
 ## Rules that must always hold
 1. A call that carries the indicator, or a routing number with anything but spaces in it, is never queried again, whichever switch sees it.
@@ -18,7 +17,7 @@
 11. A switch is never told to route a call to a routing number that it has named as its own. A call that carries one is *home*.
 12. A call is released only if it's home, and the lookup has said that this switch doesn't serve the number.
 13. On a whole path, a call that comes home to the switch that serves its number, and takes that for a full national one, is delivered, even if that switch's tables are down, with at most one answered query.
-14. A call to a number that the lookup says is *moving* is never routed as dialed merely because this switch serves it, or because the query is a later switch's job. Unless rule 1, 2 or 3 forbids it, the switch queries, with the reason `moving`.
+14. A call to a number that the lookup says is *moving* is never routed as dialed merely because this switch serves it, or because the query is a later switch's job. Unless rule 1, 2 or 3 forbids it, the switch queries, with the reason `moving`. So a moving number in a closed block is routed as dialed, and a home call to a moving number is delivered or released.
 15. A number isn't moving unless the lookup says so, and the rule for moving numbers changes no decision about any other.
 16. If switches follow README.md, and their lookups and queries are answered, a call at any stage of a port rings the line where the registry says that the number lives.
 17. A printed action or decision is always one line of printable ASCII.
