@@ -85,7 +85,7 @@ fn Network.ends_at(self, switch: Switch, decision: Decision) -> Bool {
   match decision.action {
     :deliver(_) | :release => true
     :route_as_dialed => decision.reason is :served_here
-      or (switch == @holder and decision.reason is :found_not_ported | :block_closed)
+      or (switch == @holder and decision.reason is :found_not_ported)
     :query(_) | :route_to(_) => false
   }
 }
