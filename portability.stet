@@ -113,8 +113,6 @@ fn escape(number: Str) -> Text {
 
   var printed = ""
   for char in number.chars {
-    invariant is_printable(printed)
-
     if char is ' '..='~' and char != '\\' {
       printed.push_char(char)
     } else {

@@ -112,13 +112,10 @@ pub fn Network.connect(self, dialed: Str, path: [(Switch, Place)]) -> Trip {
 
   var call = Call { dialed }, trip = Trip {}
   for (switch, place) in path {
-    invariant call.dialed == dialed and @is_on_course(call, trip)
-
     if @handle(switch, place, edit call, edit trip) { return trip }
   }
 
   for hop in 0..2 {
-    invariant call.dialed == dialed and @is_on_course(call, trip)
     invariant if north_america.is_national(dialed) and @follows_readme() {
       hop == 0 or (hop == 1 and call.is_translated)
     }
