@@ -1,98 +1,54 @@
-// Follows calls that come home, using only what an importer can reach.
-import portability {
-  Action, Call, Decision, Flaw, Listing, OwnNumbers, Place, Reason, north_america,
+// Follows calls that come home.
+import portability { Action, Call, Decision, Flaw, Listing, Place, Reason }
+import ./helpers {
+  Tables, TablesDown, arrived, as_dialed, decide, elsewhere, number, ported, reserved,
+  routing_number, served, tables_down,
 }
 
-// The lookup goes through a port, so that a test can count its calls.
-port Tables {
-  look_up(number: Str) readonly -> Listing fails TablesDown
-}
-
-data TablesDown {}
-
-type FakeTables { is_down: Bool = false }
-
-FakeTables is Tables {
-  fn look_up(self, number: Str) -> Listing fails TablesDown {
-    if @is_down { fail TablesDown {} }
-    Listing {
-      is_block_open: number.starts_with("212555"),
-      is_served_here: number is "2125550123" | "9075550100",
-      is_reserved_here: number == "2125550177",
-    }
-  }
-}
-
-with Tables = FakeTables {}
-
-fn decide(
-  call: Call,
-  place: Place = :terminating,
-  own: List<Text> = ["6465550000", "6465559999"],
-) -> Decision {
-  portability.decide(
-    call,
-    place,
-    north_america,
-    number => Tables.look_up(number),
-    OwnNumbers.of(own),
-  )
-}
-
-fn ported(dialed: Str, routing_number: Str = "6465550000") -> Call {
-  Call { dialed, routing_number, is_translated: true }
-}
+const own: List<Text> = [routing_number, "6465559999"]
 
 fn each_home_call(dialed: Str) -> Call {
   Call { ..ported(dialed, each("6465550000", " 6465559999 ")), is_translated: each(true, false) }
 }
 
-const arrived = Decision { action: :deliver("2125550123"), reason: :arrived }
 const not_in_service = Decision { action: :release, reason: :not_in_service }
+const misrouted = Decision { action: :release, reason: :misrouted }
 
 test "a home call is decided by one lookup, at any place and whether or not its block is open" {
-  (dialed, action, reason) = each(
-    ("2125550123", Action.deliver("2125550123"), Reason.arrived),
-    ("9075550100", Action.deliver("9075550100"), Reason.arrived),
-    ("2125550177", Action.release, Reason.not_in_service),
-    ("2125550199", Action.release, Reason.misrouted),
-    ("9075550199", Action.release, Reason.misrouted),
+  dialed = each(number, "9075550100")
+  (listing, decision) = each(
+    (served, Decision { action: :deliver(dialed), reason: :arrived }),
+    (reserved, not_in_service),
+    (elsewhere, misrouted),
   )
 
-  expect decide(each_home_call(dialed), each(Place.all)) == Decision { action, reason }
+  in_block = Listing { ..listing, is_block_open: each(true, false) }
+  expect decide(each_home_call(dialed), each(Place.all), in_block, own) == decision
   expect Tables.look_up.calls.size == 1
-  expect Tables.look_up.calls[0].args.number == dialed
 }
 
 test "a switch may name its own number with spaces" {
-  expect decide(ported("2125550123"), own: ["6465550000  "]) == arrived
+  expect decide(ported(), :terminating, served, own: ["6465550000  "]) == arrived
 }
 
 test "a number that's both served and reserved is delivered" {
-  Tables.look_up.answer_next(Listing {
-    is_block_open: true,
-    is_served_here: true,
-    is_reserved_here: true,
-  })
-
-  expect decide(ported("2125550177"))
-    == Decision { action: :deliver("2125550177"), reason: :arrived }
+  listing = Listing { ..served, is_reserved_here: true }
+  expect decide(ported(), :terminating, listing, own) == arrived
 }
 
 test "a number isn't reserved unless the lookup says so" {
-  Tables.look_up.answer_next(Listing { is_block_open: true, is_served_here: false })
-  expect decide(ported("2125550177")) == Decision { action: :release, reason: :misrouted }
+  listing = Listing { is_block_open: true, is_served_here: false }
+  expect decide(ported(), :terminating, listing, own) == misrouted
 }
 
-test "a home call is delivered while the tables are down"
-    with Tables = FakeTables { is_down: true } {
-  expect decide(each_home_call("2125550199"), each(Place.all))
-    == Decision { action: :deliver("2125550199"), reason: :unchecked }
+test "a home call is delivered while the tables are down" {
+  expect decide(each_home_call(number), each(Place.all), tables_down, own)
+    == Decision { action: :deliver(number), reason: :unchecked }
   expect Tables.look_up.calls.size == 1
 }
 
-test "a call that isn't home still gets the failure" with Tables = FakeTables { is_down: true } {
-  expect decide(Call { dialed: "2125550199" }) fails TablesDown {}
+test "a call that isn't home still gets the failure" {
+  expect decide(Call { dialed: number }, :terminating, tables_down, own) fails TablesDown { .. }
 }
 
 test "a home call that isn't for a national number is routed as dialed, with no lookup" {
@@ -103,50 +59,44 @@ test "a home call that isn't for a national number is routed as dialed, with no 
     (" 2125550123", Flaw.not_digits),
   )
 
-  expect decide(each_home_call(dialed), each(Place.all))
-    == Decision { action: :route_as_dialed, reason: :not_national(flaw) }
+  expect decide(each_home_call(dialed), each(Place.all), own: own) == as_dialed(:not_national(flaw))
   expect Tables.look_up never called
 }
 
 test "another switch's routing number is followed as it came, with no lookup" {
   other = each(" 6465550001 ", "646555000", "6465550000\t")
-  expect decide(ported("2125550123", other))
+  expect decide(ported(number, other), :terminating, served, own)
     == Decision { action: :route_to(other), reason: :already_translated }
   expect Tables.look_up never called
 }
 
 test "a switch that names no routing numbers follows any" {
-  expect decide(ported("2125550123"), own: [])
-    == Decision { action: :route_to("6465550000"), reason: :already_translated }
+  expect decide(ported(), :terminating, served, own: [])
+    == Decision { action: :route_to(routing_number), reason: :already_translated }
   expect Tables.look_up never called
 }
 
 test "spaces don't make a call home, even at a switch that names them" {
-  expect decide(Call { dialed: "2125550199", routing_number: "   " }, :next_to_last, ["", "   "])
-    == Decision { action: :query("2125550199"), reason: :responsible_for_query }
+  expect decide(Call { dialed: number, routing_number: "   " }, own: ["", "   "])
+    == Decision { action: :query(number), reason: :responsible_for_query }
 }
 
 test "a reserved number is queried, and the switch's own answer brings the call home" {
-  var call = Call { dialed: "2125550177" }
-  expect decide(call, :next_to_last).action == :query("2125550177")
+  var call = Call { dialed: number }
+  expect decide(call, :next_to_last, reserved, own).action == :query(number)
 
-  call.record_answer("6465550000")
-  expect decide(call, :next_to_last) == not_in_service
-}
-
-fn decide_serving_nobody(call: Call, place: Place, own: Text) -> Action {
-  listing = Listing { is_block_open: true, is_served_here: false }
-  portability.decide(call, place, north_america, _ => listing, OwnNumbers.of([own])).action
+  call.record_answer(routing_number)
+  expect decide(call, :next_to_last, reserved, own) == not_in_service
 }
 
 test "a ported call crosses three switches, is queried once, and is delivered" {
-  var call = Call { dialed: "2125550123" }
-  expect decide_serving_nobody(call, :upstream, "2015550000") == :route_as_dialed
-  expect decide_serving_nobody(call, :next_to_last, "3125550000") == :query("2125550123")
+  var call = Call { dialed: number }
+  expect decide(call, :upstream, own: ["2015550000"]).action == :route_as_dialed
+  expect decide(call, :next_to_last, own: ["3125550000"]).action == :query(number)
 
-  call.record_answer("6465550000")
-  expect decide_serving_nobody(call, :next_to_last, "3125550000") == :route_to("6465550000")
-  expect decide(call) == arrived
+  call.record_answer(routing_number)
+  expect decide(call, :next_to_last, own: ["3125550000"]).action == :route_to(routing_number)
+  expect decide(call, :terminating, served, own) == arrived
 }
 
 test "the new actions and reasons print as plain sentences" {
@@ -168,20 +118,20 @@ test "the next switch doesn't say that a query was made for a home call that los
   )
 
   var call = ported(dialed)
-  expect decide(call).action == :route_as_dialed
+  expect decide(call, :terminating, own: own).action == :route_as_dialed
 
   call.record_answer(each<Text?>(none, "   "))
-  expect "{decide(call, each(Place.all), ["3125550000"])}"
+  expect "{decide(call, each(Place.all), own: ["3125550000"])}"
     == "route as dialed, because the number {why}"
   expect Tables.look_up never called
 }
 
 test "the next switch takes the indicator at its word for a national number" {
-  expect decide(Call { dialed: "2125550188", is_translated: true }, own: ["3125550000"])
-    == Decision { action: :route_as_dialed, reason: :found_not_ported }
+  expect decide(Call { dialed: number, is_translated: true }, :terminating, own: ["3125550000"])
+    == as_dialed(:found_not_ported)
 }
 
 test "911 follows another switch's routing number" {
-  expect decide(ported("911"), own: ["3125550000"])
-    == Decision { action: :route_to("6465550000"), reason: :already_translated }
+  expect decide(ported("911"), :terminating, own: ["3125550000"])
+    == Decision { action: :route_to(routing_number), reason: :already_translated }
 }

@@ -1,5 +1,6 @@
 // Uses the package from outside its folder, where only what an importer can reach will compile.
 import portability { Action, Call, Decision, Flaw, Listing, Place, Plan, Reason }
+import ./helpers { TablesDown }
 
 const open_blocks: Set<Text> = Set.of(["212555"])
 
@@ -27,15 +28,13 @@ test "an importer can read what it has to pass on to the next switch" {
   expect call == Call { dialed: "2125550123", routing_number: "6465550000", is_translated: true }
 }
 
-data TableDown { table: Text }
+fn broken_lookup(detail: Str) -> Listing { fail TablesDown { detail } }
 
-fn broken_lookup(table: Str) -> Listing { fail TableDown { table } }
-
-test "an importer gets its lookup's own failure back, with what that holds" (table: Text) {
+test "an importer gets its lookup's own failure back, with what that holds" (detail: Text) {
   expect portability.decide(
     Call { dialed: "2125550123" },
     each(Place.all),
     portability.north_america,
-    _ => broken_lookup(table),
-  ) fails TableDown { table }
+    _ => broken_lookup(detail),
+  ) fails TablesDown { detail }
 }

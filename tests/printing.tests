@@ -1,27 +1,22 @@
-// Prints decisions as a switch would for its call records, using only what an importer can reach.
-import portability { Action, Call, Decision, Listing, north_america }
-
-fn decide_translated(routing_number: Text) -> Decision {
-  call = Call { dialed: "2125550123", routing_number, is_translated: true }
-  listing = Listing { is_block_open: true, is_served_here: false }
-  portability.decide(call, :terminating, north_america, _ => listing)
-}
+// Prints decisions as a switch would for its call records.
+import portability { Action }
+import ./helpers { decide, number, ported }
 
 test "a newline in a routing number can't forge a line, and the action still holds it" {
-  decision = decide_translated("1\ndeliver 2125550123")
+  decision = decide(ported(number, "1\ndeliver 2125550123"), :terminating)
   expect "{decision}" == `route to 1\u{a}deliver 2125550123, because the call is already translated`
   expect decision.action == :route_to("1\ndeliver 2125550123")
 }
 
 test "a routing number prints with a code for each backslash, and for all but printable ASCII" {
-  (routing_number, printed) = each(
+  (carried, printed) = each(
     ("646\t\\\u{7f}\u{2028}", `646\u{9}\u{5c}\u{7f}\u{2028}`),
     (" 6465550001 ", " 6465550001 "),
     ("\u{0}\u{1f} ~\u{80}\u{10ffff}", `\u{0}\u{1f} ~\u{80}\u{10ffff}`),
     (`1\u{a}`, `1\u{5c}u{a}`),
   )
 
-  expect "{decide_translated(routing_number).action}" == "route to {printed}"
+  expect "{decide(ported(number, carried), :terminating).action}" == "route to {printed}"
 }
 
 fn read_back(printed: Str) -> Text? {
