@@ -11,6 +11,15 @@ pub const served = Listing { is_block_open: true, is_served_here: true }
 pub const reserved = Listing { ..elsewhere, is_reserved_here: true }
 pub const tables_down: Listing? = none
 
+pub fn each_listing() -> Listing {
+  Listing {
+    is_block_open: each(false, true),
+    is_served_here: each(false, true),
+    is_moving: each(false, true),
+  }
+}
+
+pub const queried = Decision { action: :query(number), reason: :responsible_for_query }
 pub const arrived = Decision { action: :deliver(number), reason: :arrived }
 
 pub fn as_dialed(reason: Reason) -> Decision { Decision { action: :route_as_dialed, reason } }
