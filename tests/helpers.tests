@@ -19,6 +19,9 @@ pub fn each_listing() -> Listing {
   }
 }
 
+// None of these has `routing_number`, so a call that carries it isn't home.
+pub fn each_own_numbers() -> List<Text> { each<List<Text>>([], ["3125550000"]) }
+
 pub const queried = Decision { action: :query(number), reason: :responsible_for_query }
 pub const arrived = Decision { action: :deliver(number), reason: :arrived }
 

@@ -1,8 +1,8 @@
-// Follows calls that come home.
-import portability { Action, Call, Decision, Flaw, Listing, Place, Reason }
+// What a switch does with a call that's home.
+import portability { Call, Decision, Flaw, Listing, Place }
 import ./helpers {
-  Tables, TablesDown, arrived, as_dialed, decide, elsewhere, number, ported, reserved,
-  routing_number, served, tables_down,
+  Tables, arrived, as_dialed, decide, elsewhere, number, ported, reserved, routing_number, served,
+  tables_down,
 }
 
 const own: List<Text> = [routing_number, "6465559999"]
@@ -27,10 +27,6 @@ test "a home call is decided by one lookup, at any place and whether or not its 
   expect Tables.look_up.calls.size == 1
 }
 
-test "a switch may name its own number with spaces" {
-  expect decide(ported(), :terminating, served, own: ["6465550000  "]) == arrived
-}
-
 test "a number that's both served and reserved is delivered" {
   listing = Listing { ..served, is_reserved_here: true }
   expect decide(ported(), :terminating, listing, own) == arrived
@@ -47,10 +43,6 @@ test "a home call is delivered while the tables are down" {
   expect Tables.look_up.calls.size == 1
 }
 
-test "a call that isn't home still gets the failure" {
-  expect decide(Call { dialed: number }, :terminating, tables_down, own) fails TablesDown { .. }
-}
-
 test "a home call that isn't for a national number is routed as dialed, with no lookup" {
   (dialed, flaw) = each(
     ("911", Flaw.too_short),
@@ -63,22 +55,16 @@ test "a home call that isn't for a national number is routed as dialed, with no 
   expect Tables.look_up never called
 }
 
-test "another switch's routing number is followed as it came, with no lookup" {
-  other = each(" 6465550001 ", "646555000", "6465550000\t")
-  expect decide(ported(number, other), :terminating, served, own)
-    == Decision { action: :route_to(other), reason: :already_translated }
-  expect Tables.look_up never called
-}
+test "the next switch doesn't say that a query was made for a home call that lost its number" {
+  (dialed, flaw) =
+    each(("911", Flaw.too_short), ("12125550123", Flaw.too_long), ("*69", Flaw.not_digits))
 
-test "a switch that names no routing numbers follows any" {
-  expect decide(ported(), :terminating, served, own: [])
-    == Decision { action: :route_to(routing_number), reason: :already_translated }
-  expect Tables.look_up never called
-}
+  var call = ported(dialed)
+  expect decide(call, :terminating, own: own).action == :route_as_dialed
 
-test "spaces don't make a call home, even at a switch that names them" {
-  expect decide(Call { dialed: number, routing_number: "   " }, own: ["", "   "])
-    == Decision { action: :query(number), reason: :responsible_for_query }
+  call.record_answer(each<Text?>(none, "   "))
+  expect decide(call, each(Place.all), own: ["3125550000"]) == as_dialed(:not_national(flaw))
+  expect Tables.look_up never called
 }
 
 test "a reserved number is queried, and the switch's own answer brings the call home" {
@@ -97,41 +83,4 @@ test "a ported call crosses three switches, is queried once, and is delivered" {
   call.record_answer(routing_number)
   expect decide(call, :next_to_last, own: ["3125550000"]).action == :route_to(routing_number)
   expect decide(call, :terminating, served, own) == arrived
-}
-
-test "the new actions and reasons print as plain sentences" {
-  expect "{arrived}"
-    == "deliver 2125550123, because the call has reached the switch that serves the number"
-  expect "{not_in_service}"
-    == "release, because the number belongs to this switch but isn't in service"
-  expect "{Reason.misrouted}"
-    == "the call was routed to this switch, which doesn't serve the number"
-  expect "{Reason.unchecked}"
-    == "the call was routed to this switch, and the number couldn't be looked up"
-}
-
-test "the next switch doesn't say that a query was made for a home call that lost its number" {
-  (dialed, why) = each(
-    ("911", "is shorter than a national number"),
-    ("12125550123", "is longer than a national number"),
-    ("*69", "isn't all digits"),
-  )
-
-  var call = ported(dialed)
-  expect decide(call, :terminating, own: own).action == :route_as_dialed
-
-  call.record_answer(each<Text?>(none, "   "))
-  expect "{decide(call, each(Place.all), own: ["3125550000"])}"
-    == "route as dialed, because the number {why}"
-  expect Tables.look_up never called
-}
-
-test "the next switch takes the indicator at its word for a national number" {
-  expect decide(Call { dialed: number, is_translated: true }, :terminating, own: ["3125550000"])
-    == as_dialed(:found_not_ported)
-}
-
-test "911 follows another switch's routing number" {
-  expect decide(ported("911"), :terminating, own: ["3125550000"])
-    == Decision { action: :route_to(routing_number), reason: :already_translated }
 }

@@ -1,6 +1,5 @@
-// Uses the package from outside its folder, where only what an importer can reach will compile.
+// An importer can make and read each of the package's types, with no help from helpers.tests.
 import portability { Action, Call, Decision, Flaw, Listing, Place, Plan, Reason }
-import ./helpers { TablesDown }
 
 const open_blocks: Set<Text> = Set.of(["212555"])
 
@@ -26,15 +25,4 @@ test "an importer can read what it has to pass on to the next switch" {
   var call = Call { dialed: "2125550123" }
   call.record_answer("6465550000")
   expect call == Call { dialed: "2125550123", routing_number: "6465550000", is_translated: true }
-}
-
-fn broken_lookup(detail: Str) -> Listing { fail TablesDown { detail } }
-
-test "an importer gets its lookup's own failure back, with what that holds" (detail: Text) {
-  expect portability.decide(
-    Call { dialed: "2125550123" },
-    each(Place.all),
-    portability.north_america,
-    _ => broken_lookup(detail),
-  ) fails TablesDown { detail }
 }

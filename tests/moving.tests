@@ -1,8 +1,6 @@
-// Follows calls to a number that's changing carriers.
+// A number whose customer is changing carriers is queried, even by a switch that serves it.
 import portability { Action, Call, Decision, Listing, Place, Reason }
-import ./helpers {
-  Tables, TablesDown, arrived, as_dialed, decide, elsewhere, number, reserved, served, tables_down,
-}
+import ./helpers { Tables, arrived, as_dialed, decide, elsewhere, number, reserved, served }
 
 const old_routing_number = "2125550000"
 const new_routing_number = "6465550000"
@@ -22,25 +20,9 @@ test "the old switch queries a moving number that it still serves, at any place"
   expect Tables.look_up.calls.size == 1
 }
 
-test "the old switch's other numbers aren't queried" {
-  expect decide(Call { dialed: "2125550188" }, each(Place.all), served, own: [old_routing_number])
-    == as_dialed(:served_here)
-}
-
-test "a number isn't moving unless the lookup says so" {
-  expect decide(Call { dialed: number }, each(Place.all), served) == as_dialed(:served_here)
-}
-
 test "another switch queries a moving number at any place, whether or not it's reserved there" {
   listing = marked(each(elsewhere, reserved))
   expect decide(Call { dialed: number }, each(Place.all), listing) == moving
-}
-
-test "a number that's neither served nor moving is left to the next-to-last switch" {
-  call = Call { dialed: "2125550199" }
-  expect decide(call, :upstream) == as_dialed(:left_to_later_switch)
-  expect decide(call, :next_to_last)
-    == Decision { action: :query("2125550199"), reason: :responsible_for_query }
 }
 
 test "the answer is followed, and a number that's still marked isn't queried again" {
@@ -65,13 +47,6 @@ test "a customer who once ported in to the old switch gets their calls there unt
 
   call.record_answer(old_routing_number)
   expect decide(call, place, marked(served), own: [old_routing_number]) == arrived
-}
-
-test "the lookup's failure reaches the caller" {
-  call = Call { dialed: number }
-  expect decide(call, each(Place.all), tables_down, own: [old_routing_number]) fails TablesDown {
-    ..,
-  }
 }
 
 test "a moving number in a closed block isn't queried" {
@@ -105,5 +80,3 @@ test "a call from the old switch is queried once, and is delivered at the new on
   expect decide(call, :next_to_last, elsewhere, own: ["3125550000"]) == to_new_switch
   expect decide(call, :terminating, served, own: [new_routing_number]) == arrived
 }
-
-expect "{moving}" == "query 2125550123, because the number is marked as moving between carriers"

@@ -1,6 +1,40 @@
-// Prints decisions as a switch would for its call records.
-import portability { Action }
-import ./helpers { decide, number, ported }
+// The words and escapes that a decision prints with, as for a switch's call records.
+import portability { Action, Decision, Reason }
+import ./helpers { decide, number, ported, routing_number }
+
+test "a decision prints as its action and its reason" {
+  (action, printed) = each(
+    (Action.query(number), "query 2125550123"),
+    (Action.route_as_dialed, "route as dialed"),
+    (Action.route_to(routing_number), "route to 6465550000"),
+    (Action.deliver(number), "deliver 2125550123"),
+    (Action.release, "release"),
+  )
+
+  (reason, why) = each<(Reason, Text)>(
+    (:already_translated, "the call is already translated"),
+    (:routing_number_without_indicator, "a routing number came without the indicator"),
+    (:found_not_ported, "a query found that the number isn't ported"),
+    (:not_national(:not_digits), "the number isn't all digits"),
+    (:not_national(:too_short), "the number is shorter than a national number"),
+    (:not_national(:too_long), "the number is longer than a national number"),
+    (:block_closed, "the block is closed to porting"),
+    (:moving, "the number is marked as moving between carriers"),
+    (:served_here, "this switch serves the number"),
+    (:left_to_later_switch, "a later switch is responsible for the query"),
+    (:responsible_for_query, "this switch is responsible for the query"),
+    (:arrived_unqueried, "the call reached its last switch without a query"),
+    (:unchecked, "the call was routed to this switch, and the number couldn't be looked up"),
+    (:arrived, "the call has reached the switch that serves the number"),
+    (:not_in_service, "the number belongs to this switch but isn't in service"),
+    (:misrouted, "the call was routed to this switch, which doesn't serve the number"),
+  )
+
+  decision = Decision { action, reason }
+  expect "{action}" == printed
+  expect "{reason}" == why
+  expect "{decision}" == "{printed}, because {why}"
+}
 
 test "a newline in a routing number can't forge a line, and the action still holds it" {
   decision = decide(ported(number, "1\ndeliver 2125550123"), :terminating)
