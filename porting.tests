@@ -77,3 +77,18 @@ test "a switch that marks a number and names no routing numbers is sent to itsel
   expect trip.steps.first_items(2) == [(a, queried), (a, to_a)]
   expect trip.rang_at is none
 }
+
+// The registry never changes, so calling a port off takes it back from line_added to not_begun.
+test "while a port is called off, calls ring at the old switch" {
+  network = each(porting(h, a, :line_added), porting(h, a, :not_begun), Network {
+    ..porting(h, a, :not_begun),
+    marked: [],
+  })
+
+  expect network.registry_answer() is none
+  expect network.call_from(each(h, a, b)).rang_at == h
+}
+
+test "when a port is called off, the new switch can't clear its mark while it has the line" {
+  expect Network { ..porting(h, a, :line_added), marked: [h] }.call_from(a).rang_at == a
+}

@@ -1,7 +1,8 @@
 // A routing number that's empty or only spaces counts as none.
 import portability { Call, Decision, Listing, Place }
 import ./helpers {
-  Tables, as_dialed, decide, number, ported, queried, routing_number, served, tables_down,
+  Tables, TablesDown, as_dialed, decide, number, ported, queried, routing_number, served,
+  tables_down,
 }
 
 const ten_spaces = " ".repeat(10)
@@ -43,6 +44,15 @@ test "a call that sets out with spaces is queried once, and reaches the ported c
   call.record_answer(routing_number)
   expect decide(call, :terminating)
     == Decision { action: :route_to(routing_number), reason: :already_translated }
+}
+
+test "spaces don't get a call past a failed lookup, even at a switch that names them" {
+  call = Call { dialed: number, routing_number: "   " }
+  expect decide(Call { ..call, is_translated: true }, :next_to_last, tables_down, own: ["   "])
+    == as_dialed(:found_not_ported)
+  expect Tables.look_up never called
+
+  expect decide(call, :next_to_last, tables_down, own: ["   "]) fails TablesDown { .. }
 }
 
 test "any number of spaces is decided just as no routing number is" (

@@ -1,5 +1,5 @@
 // What a switch does with a call that's home.
-import portability { Call, Decision, Flaw, Listing, Place }
+import portability { Call, Decision, Flaw, Listing, Place, Plan }
 import ./helpers {
   Tables, arrived, as_dialed, decide, elsewhere, number, ported, reserved, routing_number, served,
   tables_down,
@@ -53,6 +53,17 @@ test "a home call that isn't for a national number is routed as dialed, with no 
 
   expect decide(each_home_call(dialed), each(Place.all), own: own) == as_dialed(:not_national(flaw))
   expect Tables.look_up never called
+}
+
+test "under a plan that allows three digits, a home call to 911 is decided like any other" {
+  (listing, decision) = each<(Listing?, Decision)>(
+    (elsewhere, misrouted),
+    (served, Decision { action: :deliver("911"), reason: :arrived }),
+    (tables_down, Decision { action: :deliver("911"), reason: :unchecked }),
+  )
+
+  plan = Plan { shortest: 3, longest: 10 }
+  expect decide(ported("911"), :next_to_last, listing, [routing_number], plan) == decision
 }
 
 test "the next switch doesn't say that a query was made for a home call that lost its number" {

@@ -49,6 +49,19 @@ test "a customer who once ported in to the old switch gets their calls there unt
   expect decide(call, place, marked(served), own: [old_routing_number]) == arrived
 }
 
+test "a switch that marks a number is sent to itself, unless it names the registry's answer" {
+  (own, decision) = each<(List<Text>, Decision)>(
+    (["6465550000"], Decision { action: :route_to("6465559999"), reason: :already_translated }),
+    (["6465550000", "6465559999"], arrived),
+  )
+
+  var call = Call { dialed: number }
+  expect decide(call, :next_to_last, marked(served), own) == moving
+
+  call.record_answer("6465559999")
+  expect decide(call, :next_to_last, marked(served), own) == decision
+}
+
 test "a moving number in a closed block isn't queried" {
   listing = Listing { is_block_open: false, is_served_here: each(false, true), is_moving: true }
   expect decide(Call { dialed: number }, each(Place.all), listing) == as_dialed(:block_closed)

@@ -1,5 +1,5 @@
 // The words and escapes that a decision prints with, as for a switch's call records.
-import portability { Action, Decision, Reason }
+import portability { Action, Call, Decision, Plan, Reason }
 import ./helpers { decide, number, ported, routing_number }
 
 test "a decision prints as its action and its reason" {
@@ -34,6 +34,12 @@ test "a decision prints as its action and its reason" {
   expect "{action}" == printed
   expect "{reason}" == why
   expect "{decision}" == "{printed}, because {why}"
+}
+
+test "a query prints with the trunk prefix that its plan let through" {
+  plan = Plan { shortest: 10, longest: 11 }
+  decision = decide(Call { dialed: "12125550123" }, own: [routing_number], plan: plan)
+  expect "{decision}" == "query 12125550123, because this switch is responsible for the query"
 }
 
 test "a newline in a routing number can't forge a line, and the action still holds it" {

@@ -1,6 +1,8 @@
 // Which switch queries a call that has no routing number and no indicator.
 import portability { Call, Decision, Listing, Place }
-import ./helpers { as_dialed, decide, each_own_numbers, number, queried, served }
+import ./helpers {
+  as_dialed, decide, each_own_numbers, number, queried, reserved, routing_number, served,
+}
 
 test "a number that's served elsewhere is queried by the next-to-last switch, or else by the last" {
   call = Call { dialed: number }
@@ -8,6 +10,14 @@ test "a number that's served elsewhere is queried by the next-to-last switch, or
   expect decide(call, :next_to_last) == queried
   expect decide(call, :terminating)
     == Decision { action: :query(number), reason: :arrived_unqueried }
+}
+
+test "a number that's reserved here is queried like any other, and isn't released" {
+  call = Call { dialed: "2125550177" }
+  expect decide(call, :upstream, reserved, own: [routing_number])
+    == as_dialed(:left_to_later_switch)
+  expect decide(call, :terminating, reserved, own: [routing_number])
+    == Decision { action: :query("2125550177"), reason: :arrived_unqueried }
 }
 
 test "a number in a closed block isn't queried" {

@@ -1,7 +1,8 @@
 // A call that carries another switch's routing number, or the indicator, is never queried again.
 import portability { Action, Call, Decision, Place, Plan, Reason }
 import ./helpers {
-  as_dialed, decide, each_listing, each_own_numbers, number, ported, routing_number, tables_down,
+  Tables, as_dialed, decide, each_listing, each_own_numbers, number, ported, routing_number, served,
+  tables_down,
 }
 
 test "a translated call goes to its routing number, whatever the switch and its tables" {
@@ -55,4 +56,15 @@ test "once the registry's answer is recorded, every switch follows it" {
   call.record_answer(answer)
   expect call.dialed == number
   expect decide(call, each(Place.all)).action == action
+}
+
+test "a recorded answer replaces the routing number that the call had, even one that was home" {
+  var call = ported()
+  call.record_answer("3125550000")
+  expect decide(call, :next_to_last, served, own: [routing_number])
+    == Decision { action: :route_to("3125550000"), reason: :already_translated }
+
+  call.record_answer(none)
+  expect decide(call, :next_to_last, served, own: [routing_number]) == as_dialed(:found_not_ported)
+  expect Tables.look_up never called
 }
