@@ -154,7 +154,7 @@ At each stage of a port, whether from the block's holder, back to it or between 
 - takes the routing number off a home call that's routed as dialed, as shown above.
 - passes the call on unless it's told to deliver or release it. Ringing a line for `route_as_dialed` is covered only by the proof about a port.
 
-The proof about a port is of the switches in porting.stet, which do as this page says. It assumes that every lookup and query is answered, and that the port takes no step while the call is on its way. The plan is `north_america`, the block is open, and the call sets out with no routing number or indicator. Each switch has one routing number, with no spaces, and the registry answers none for a number that lives at its block's holder. So the advice for `block_closed`, for `not_national(…)` and for a port that's called off isn't proved.
+The proof about a port is of the switches in proved/porting.stet, which do as this page says. It assumes that every lookup and query is answered, and that the port takes no step while the call is on its way. The plan is `north_america`, the block is open, and the call sets out with no routing number or indicator. Each switch has one routing number, with no spaces, and the registry answers none for a number that lives at its block's holder. So the advice for `block_closed`, for `not_national(…)` and for a port that's called off isn't proved.
 
 **Checked by the compiler.** Deciding changes nothing: `decide` only reads the call and has no effect but calling the lookup, and a lookup that would edit your tables or the call, or write a file, doesn't compile. A lookup may read a file, log and print. test/read_only_lookup.sh tries each of these lookups, under `stet test --scripts`.
 

@@ -1,4 +1,4 @@
-import ./portability { north_america }
+import ../portability { north_america }
 
 fn switch_at(place: Place, is_block_open: Bool = true, plan: Plan = north_america) -> Switch {
   listing = Listing { is_block_open, is_served_here: false }

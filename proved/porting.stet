@@ -1,10 +1,7 @@
 // Follows a call to the line that rings, through switches that do as README.md says while a number
-// is being ported. The package's users can't import this file.
+// is being ported.
 
-must be proved
-must not panic
-
-import ./portability { Call, Decision, Listing, OwnNumbers, Place, north_america }
+import ../portability { Call, Decision, Listing, OwnNumbers, Place, north_america }
 
 // A switch is known by its routing number.
 pub type Switch = Text where not it.is_empty() and not it.has(' ')
