@@ -1,10 +1,13 @@
-// Proves the rules about a whole call path.
+// Proves how often a call is queried on a whole path, and what its last switch is told to do. It's
+// one of two models of a path. Here the switches may disagree about anything, and any lookup or
+// query may fail, but nothing says who really has the line. So extend this one for a rule that has
+// to hold whatever the switches do, and porting.stet for a rule about which line rings.
 
 import ../portability { Action, Call, Listing, OwnNumbers, Place, Plan, leads_nowhere }
 import ./decision { TablesDown, is_absent, is_unqueried }
 
 // Switches needn't agree about a number or about its valid lengths, and may come in any order.
-pub data Switch {
+pub data PathSwitch {
   place: Place,
   plan: Plan,
   // It's none if the switch's tables are down.
@@ -16,7 +19,8 @@ pub data Switch {
   own_numbers: OwnNumbers,
 }
 
-pub data Journey {
+// How a call left its path.
+pub data PathResult {
   answered_queries: Size,
   last_action: Action,
   // The position of the switch that delivered or released the call.
@@ -26,7 +30,7 @@ pub data Journey {
 // Passes a call along a path. A switch that's told to query records the registry's answer, and then
 // decides again. One whose tables are down, or that gets no answer, passes the call on as it came.
 // One that routes a home call as dialed first takes off its routing number, as README.md says.
-pub fn carry(first_call: Call, path: [Switch], answer: Text?) -> Journey {
+pub fn carry(first_call: Call, path: [PathSwitch], answer: Text?) -> PathResult {
   spec is_answered = can_be_answered(first_call, path)
   spec home = find_home(first_call, path, answer)
 
@@ -89,18 +93,17 @@ pub fn carry(first_call: Call, path: [Switch], answer: Text?) -> Journey {
   }
 
   var call = copy first_call
-  var journey = Journey { answered_queries: 0, last_action: :route_as_dialed }
+  var so_far = PathResult { answered_queries: 0, last_action: :route_as_dialed }
   for at, switch in path {
-    invariant journey.answered_queries
-      == if can_be_answered(first_call, path[..at]) { 1 } else { 0 }
+    invariant so_far.answered_queries == if can_be_answered(first_call, path[..at]) { 1 } else { 0 }
     invariant if find_home(first_call, path[..at], answer) is some(earlier) {
       not path[earlier].plan.is_national(first_call.dialed)
-        and (not is_unqueried(first_call) or journey.answered_queries == 1)
+        and (not is_unqueried(first_call) or so_far.answered_queries == 1)
     }
 
     invariant if find_home(first_call, path[..at], answer) is not none {
       call.is_translated and call.routing_number is none
-    } else if journey.answered_queries == 0 {
+    } else if so_far.answered_queries == 0 {
       call == first_call
     } else {
       call.is_translated and call.routing_number == answer
@@ -108,36 +111,36 @@ pub fn carry(first_call: Call, path: [Switch], answer: Text?) -> Journey {
 
     // Each switch routes the call by what it carries as it leaves.
     invariant if at > 0 and call.routing_number is some(number) and not leads_nowhere(number) {
-      journey.last_action == :route_to(number)
+      so_far.last_action == :route_to(number)
     } else {
-      journey.last_action == :route_as_dialed
+      so_far.last_action == :route_as_dialed
     }
 
-    journey.last_action = switch.action_for(call, switch.listing)
-    if journey.last_action is :query(_) {
+    so_far.last_action = switch.action_for(call, switch.listing)
+    if so_far.last_action is :query(_) {
       if switch.gets_answer {
-        journey.answered_queries += 1
+        so_far.answered_queries += 1
         call.record_answer(answer)
-        journey.last_action = switch.action_for(call, switch.listing_after_answer)
+        so_far.last_action = switch.action_for(call, switch.listing_after_answer)
       } else {
-        journey.last_action = :route_as_dialed
+        so_far.last_action = :route_as_dialed
       }
     }
 
-    if journey.last_action is :deliver(_) | :release {
+    if so_far.last_action is :deliver(_) | :release {
       proof home_stays(first_call, path, answer, at + 1)
-      return Journey { ..journey, ended_at: at }
+      return PathResult { ..so_far, ended_at: at }
     }
 
-    if journey.last_action is :route_as_dialed and call.is_home(switch.own_numbers) {
+    if so_far.last_action is :route_as_dialed and call.is_home(switch.own_numbers) {
       call.record_answer(none)
     }
   }
 
-  journey
+  so_far
 }
 
-fn Switch.action_for(self, call: Call, listing: Listing?) -> Action {
+fn PathSwitch.action_for(self, call: Call, listing: Listing?) -> Action {
   decision = portability.decide(
     call,
     @place,
@@ -153,7 +156,7 @@ fn Switch.action_for(self, call: Call, listing: Listing?) -> Action {
 
 // The position of the first switch that owns the call's routing number. That's the registry's
 // answer from the switch that gets one onward, and otherwise the number that the call set out with.
-spec fn find_home(call: Call, path: [Switch], answer: Text?) -> Int? {
+spec fn find_home(call: Call, path: [PathSwitch], answer: Text?) -> Int? {
   claim if result is some(at) { 0 <= at < path.size }
 
   last = path.last() else return none
@@ -164,7 +167,7 @@ spec fn find_home(call: Call, path: [Switch], answer: Text?) -> Int? {
 }
 
 // Later switches don't change where a call first came home.
-proof fn home_stays(call: Call, path: [Switch], answer: Text?, size: Int) {
+proof fn home_stays(call: Call, path: [PathSwitch], answer: Text?, size: Int) {
   require 0 <= size <= path.size and find_home(call, path[..size], answer) is not none
 
   claim find_home(call, path, answer) == find_home(call, path[..size], answer)
@@ -173,7 +176,7 @@ proof fn home_stays(call: Call, path: [Switch], answer: Text?, size: Int) {
 }
 
 // What a switch's tables say of a call that's home there, which may be by its own query.
-spec fn listing_at_home(call: Call, path: [Switch], at: Int) -> Listing? {
+spec fn listing_at_home(call: Call, path: [PathSwitch], at: Int) -> Listing? {
   require 0 <= at < path.size
 
   if is_unqueried(call) and not can_be_answered(call, path[..at]) {
@@ -184,13 +187,13 @@ spec fn listing_at_home(call: Call, path: [Switch], at: Int) -> Listing? {
 }
 
 // Whether nobody has queried the call, and some switch that has to will get an answer.
-spec fn can_be_answered(call: Call, path: [Switch]) -> Bool {
+spec fn can_be_answered(call: Call, path: [PathSwitch]) -> Bool {
   is_unqueried(call) and path.any(switch => must_ask(switch, call.dialed) and switch.gets_answer)
 }
 
 // Whether, by this switch's plan and tables, the number is a national one in an open block, and
 // either it's moving, or this is one of the last two switches and doesn't serve it.
-spec fn must_ask(switch: Switch, dialed: Str) -> Bool {
+spec fn must_ask(switch: PathSwitch, dialed: Str) -> Bool {
   switch.plan.is_national(dialed)
     and switch.listing is some(listing)
     and listing.is_block_open

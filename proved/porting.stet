@@ -1,28 +1,30 @@
-// Follows a call to the line that rings, through switches that do as README.md says while a number
-// is being ported.
+// Proves which line rings while a number is being ported. It's one of two models of a path. Here
+// the switches share one network and do as README.md says, and every lookup and query is answered.
+// So extend this one when README.md's advice to switches changes, and path.stet for a rule that has
+// to hold even if switches disagree or fail.
 
 import ../portability { Call, Decision, Listing, OwnNumbers, Place, north_america }
 
 // A switch is known by its routing number.
-pub type Switch = Text where not it.is_empty() and not it.has(' ')
+pub type SwitchId = Text where not it.is_empty() and not it.has(' ')
 
 // The new switch adds the line, then the registry changes, and then the old switch drops the line.
 pub type Stage = not_begun | line_added | registry_changed | line_dropped
 
 // One number's port from one switch to another. Either of them may hold the block, which is open.
 pub data Network {
-  holder: Switch,
-  from: Switch,
-  to: Switch,
+  holder: SwitchId,
+  from: SwitchId,
+  to: SwitchId,
   stage: Stage,
   // The switches that have marked the number as moving.
-  marked: List<Switch>,
+  marked: List<SwitchId>,
   // The switches that tell `decide` their own routing number.
-  named: List<Switch>,
+  named: List<SwitchId>,
 }
 
 // Where the registry says that the number lives.
-spec fn Network.live_switch(self) -> Switch {
+spec fn Network.live_switch(self) -> SwitchId {
   if @stage is :registry_changed | :line_dropped { @to } else { @from }
 }
 
@@ -31,12 +33,12 @@ fn Network.registry_answer(self) -> Text? {
   if owner == @holder { none } else { owner }
 }
 
-fn Network.has_line(self, switch: Switch) -> Bool {
+fn Network.has_line(self, switch: SwitchId) -> Bool {
   (switch == @from and @stage != :line_dropped) or (switch == @to and @stage != :not_begun)
 }
 
 // Whether README.md has this switch mark the number at this stage.
-fn Network.must_mark(self, switch: Switch) -> Bool {
+fn Network.must_mark(self, switch: SwitchId) -> Bool {
   match @stage {
     :not_begun | :line_dropped => false
     :line_added => switch == @from or switch == @to
@@ -45,7 +47,7 @@ fn Network.must_mark(self, switch: Switch) -> Bool {
 }
 
 // README.md has a switch that marks numbers name its own routing number, after the port too.
-fn Network.must_name(self, switch: Switch) -> Bool { switch == @from or switch == @to }
+fn Network.must_name(self, switch: SwitchId) -> Bool { switch == @from or switch == @to }
 
 // Nothing more is assumed, so a switch may mark as early and clear as late as it likes.
 spec fn Network.follows_readme(self) -> Bool {
@@ -55,7 +57,7 @@ spec fn Network.follows_readme(self) -> Bool {
   }
 }
 
-fn Network.decide_at(self, switch: Switch, place: Place, call: Call) -> Decision {
+fn Network.decide_at(self, switch: SwitchId, place: Place, call: Call) -> Decision {
   // A call that carries the registry's answer goes to the switch that it names, and no further.
   claim if north_america.is_national(call.dialed)
       and @follows_readme()
@@ -78,7 +80,7 @@ fn Network.decide_at(self, switch: Switch, place: Place, call: Call) -> Decision
 }
 
 // Whether the call ends at this switch, and isn't passed on.
-fn Network.ends_at(self, switch: Switch, decision: Decision) -> Bool {
+fn Network.ends_at(self, switch: SwitchId, decision: Decision) -> Bool {
   match decision.action {
     :deliver(_) | :release => true
     :route_as_dialed => decision.reason is :served_here
@@ -87,19 +89,20 @@ fn Network.ends_at(self, switch: Switch, decision: Decision) -> Bool {
   }
 }
 
-pub data Trip {
+// All that happened to one call.
+pub data Trace {
   // Each decision about the call, and who made it.
-  steps: List<(Switch, Decision)> = [],
+  steps: List<(SwitchId, Decision)> = [],
   // It's none if the call was released, found no line, or was still being passed around.
-  rang_at: Switch? = none,
+  rang_at: SwitchId? = none,
 }
 
-fn Trip.queries(self) -> Int { @steps.count(step => step.1.action is :query(_)) }
+fn Trace.queries(self) -> Int { @steps.count(step => step.1.action is :query(_)) }
 
 // The call starts at the first switch of the path, and crosses the others unless it ends sooner.
 // Then it goes to the owner of its routing number, or to the block's holder if it has none. That
 // switch may send it on once more.
-pub fn Network.connect(self, dialed: Str, path: [(Switch, Place)]) -> Trip {
+pub fn Network.connect(self, dialed: Str, path: [(SwitchId, Place)]) -> Trace {
   // Wherever it starts and whatever the stage, the call rings the customer, for at most one query.
   claim if north_america.is_national(dialed) and @follows_readme() {
     result.rang_at == @live_switch()
@@ -107,9 +110,9 @@ pub fn Network.connect(self, dialed: Str, path: [(Switch, Place)]) -> Trip {
 
   claim result.queries() <= 1
 
-  var call = Call { dialed }, trip = Trip {}
+  var call = Call { dialed }, trace = Trace {}
   for (switch, place) in path {
-    if @handle(switch, place, edit call, edit trip) { return trip }
+    if @handle(switch, place, edit call, edit trace) { return trace }
   }
 
   for hop in 0..2 {
@@ -117,48 +120,54 @@ pub fn Network.connect(self, dialed: Str, path: [(Switch, Place)]) -> Trip {
       hop == 0 or (hop == 1 and call.is_translated)
     }
 
-    switch = Switch.of(call.routing_number else @holder) else return trip
-    if @handle(switch, :terminating, edit call, edit trip) { return trip }
+    switch = SwitchId.of(call.routing_number else @holder) else return trace
+    if @handle(switch, :terminating, edit call, edit trace) { return trace }
   }
 
-  trip
+  trace
 }
 
 // Whether the call carries the registry's answer from one query, or nothing from none.
-spec fn Network.is_on_course(self, call: Call, trip: Trip) -> Bool {
+spec fn Network.is_on_course(self, call: Call, trace: Trace) -> Bool {
   if call.is_translated {
-    call.routing_number == @registry_answer() and trip.queries() == 1
+    call.routing_number == @registry_answer() and trace.queries() == 1
   } else {
-    call.routing_number is none and trip.queries() == 0
+    call.routing_number is none and trace.queries() == 0
   }
 }
 
 // Returns true if the call ends here.
-fn Network.handle(self, switch: Switch, place: Place, edit call: Call, edit trip: Trip) -> Bool {
-  proved require @is_on_course(call, trip)
+fn Network.handle(
+  self,
+  switch: SwitchId,
+  place: Place,
+  edit call: Call,
+  edit trace: Trace,
+) -> Bool {
+  proved require @is_on_course(call, trace)
 
-  claim call.dialed == old call.dialed and @is_on_course(call, trip)
+  claim call.dialed == old call.dialed and @is_on_course(call, trace)
   claim if north_america.is_national(call.dialed) and @follows_readme() {
     if result {
-      trip.rang_at == @live_switch()
+      trace.rang_at == @live_switch()
     } else if place == :terminating {
       call.is_translated and switch != @live_switch()
     }
   }
 
   var decision = @decide_at(switch, place, call)
-  trip.steps.push((switch, decision))
+  trace.steps.push((switch, decision))
   if decision.action is :query(_) {
     call.record_answer(@registry_answer())
     decision = @decide_at(switch, place, call)
-    trip.steps.push((switch, decision))
+    trace.steps.push((switch, decision))
   }
 
   if not @ends_at(switch, decision) { return false }
-  if decision.action != :release and @has_line(switch) { trip.rang_at = switch }
+  if decision.action != :release and @has_line(switch) { trace.rang_at = switch }
   true
 }
 
-proof fn has_no_padding(switch: Switch) {
+proof fn has_no_padding(switch: SwitchId) {
   claim switch.trim_chars(" ") == switch and not portability.leads_nowhere(switch)
 }
