@@ -34,18 +34,16 @@ pub fn carry(first_call: Call, path: [PathSwitch], answer: Text?) -> PathResult 
   spec is_answered = can_be_answered(first_call, path)
   spec home = find_home(first_call, path, answer)
 
-  // Nobody pays twice for an answer, and the call ends up routed. Since any switch may get an
-  // answer, none queries after the first that does.
+  // Nobody pays twice for an answer. Since any switch may get one, none queries after the first
+  // that does.
   claim result.answered_queries <= 1
-  claim result.last_action is not :query(_)
 
   // Whatever the call arrives with and the registry says, it never ends up at an unused field.
   claim if result.last_action is :route_to(number) { not leads_nowhere(number) }
 
   // Nobody pays at all for a call that arrives translated, or one that no switch has to ask about.
   // A switch that fails doesn't stop a later one from asking.
-  claim if not is_unqueried(first_call) { result.answered_queries == 0 }
-  claim (result.answered_queries == 1) == is_answered
+  claim result.answered_queries == if is_answered { 1 } else { 0 }
 
   // A customer who has changed carriers still gets their calls. Either the call is on its way to
   // the switch that the registry named, or it has come home.
@@ -72,7 +70,7 @@ pub fn carry(first_call: Call, path: [PathSwitch], answer: Text?) -> PathResult 
   }
 
   // A call ends at the first switch where it's home, if that takes its number for a national one,
-  // and nowhere else. Otherwise it goes on from there as dialed.
+  // and nowhere else. Otherwise it goes on from there as dialed. It's never left at a query.
   claim if home is some(at) {
     if path[at].plan.is_national(first_call.dialed) {
       result.ended_at == at and result.last_action is :deliver(_) | :release
