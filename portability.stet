@@ -1,4 +1,5 @@
 // Decides whether a telephone switch must query the number portability registry for a call.
+// The decision comes first, then the types that it takes, and then those that it gives.
 
 pub module
 
@@ -8,169 +9,7 @@ must terminate
 
 import ./numbering
 
-pub type Plan = numbering.Plan
-pub type Flaw = numbering.Flaw
-
-// Three digits each for the area code and the exchange, and four for the line.
-pub const north_america: Plan = Plan { shortest: 10, longest: 10 }
-
-claim every dialed: Text {
-  north_america.is_national(dialed) == (dialed.size == 10 and numbering.is_all_digits(dialed))
-}
-
-// A call setup, as it reaches this switch.
-pub data Call {
-  // The national number, without a trunk prefix or a country code. Anything else, such as 911, may
-  // be passed too, and isn't queried.
-  dialed: Text,
-  // Its format differs between networks, so it isn't checked. One that's empty or only spaces
-  // counts as none.
-  routing_number: Text? = none,
-  // The indicator that an earlier switch has queried the registry.
-  is_translated: Bool = false,
-}
-
-// Whether a routing number is empty or only spaces, so that a call sent there would be lost.
-internal spec fn leads_nowhere(routing_number: Str) -> Bool {
-  every byte in routing_number.bytes { byte == ' ' }
-}
-
-// Attaches the registry's answer, which is none if the number isn't ported. Pass the call on like
-// this, so that no later switch pays for the same answer. It replaces any routing number that the
-// call had. Don't call it if the query got no answer, or no later switch will ask.
-pub fn Call.record_answer(edit self, take routing_number: Text?) {
-  claim @is_translated and @routing_number == old routing_number and @dialed == old @dialed
-
-  @routing_number = routing_number
-  @is_translated = true
-}
-
-// The routing numbers that lead to this switch. Make it once, and use it for every call.
-pub type OwnNumbers { unpadded: Set<Text> }
-
-// Spaces at either end of a number don't count, and one that's empty or only spaces matches
-// nothing.
-pub fn OwnNumbers.of(routing_numbers: [Text]) -> OwnNumbers {
-  OwnNumbers { unpadded: Set.of(routing_numbers.map(number => Text(number.trim_chars(" ")))) }
-}
-
-const no_own_numbers: OwnNumbers = OwnNumbers.of([])
-
-// Whether the call's routing number is one of this switch's own, apart from spaces at either end.
-pub fn Call.is_home(self, own_numbers: OwnNumbers) -> Bool {
-  if own_numbers.unpadded.is_empty() { return false }
-
-  padded = @routing_number else return false
-  number = padded.trim_chars(" ")
-  not number.is_empty() and own_numbers.unpadded.has(number)
-}
-
-// Where this switch is in the call path. The next-to-last network is responsible for the query. So
-// an originating switch is `next_to_last` if it hands the call straight to the network that holds
-// the block, and `upstream` if it hands it to a long-distance carrier.
-pub type Place = upstream | next_to_last | terminating
-
-// What the switch's own tables say about a number.
-pub data Listing {
-  // The number's exchange block is open to porting.
-  is_block_open: Bool,
-  // This switch serves the number itself. That's false of a number that has been ported away, even
-  // if the switch still holds its block.
-  is_served_here: Bool,
-  // The number belongs to this switch but isn't in service, as before a new line is connected. This
-  // matters only to a call that's home.
-  is_reserved_here: Bool = false,
-  // The number's customer is changing carriers, so `is_served_here` may be out of date. This has no
-  // effect in a closed block, or on a call that's home.
-  is_moving: Bool = false,
-}
-
-pub type Action =
-  | query(Text)
-  | route_as_dialed
-  | route_to(Text)
-  // Ring that line here.
-  | deliver(Text)
-  // End the call, and don't pass it on.
-  | release
-
-Action is Shown {
-  fn text(self) -> Text {
-    match self {
-      :query(number) => "query {escape(number)}"
-      :route_as_dialed => "route as dialed"
-      :route_to(routing_number) => "route to {escape(routing_number)}"
-      :deliver(number) => "deliver {escape(number)}"
-      :release => "release"
-    }
-  }
-}
-
-// A routing number is whatever a neighbor sent, so printed as it came, it could forge a line in a
-// call record. Backslashes are escaped too, so that it can't forge an escape.
-fn escape(number: Str) -> Text {
-  claim is_printable(result)
-
-  var printed = ""
-  for char in number.chars {
-    if char is ' '..='~' and char != '\\' {
-      printed.push_char(char)
-    } else {
-      printed.add("\\u\{{Int(char).hex(1)}\}")
-    }
-  }
-
-  printed
-}
-
-internal spec fn is_printable(text: [u8]) -> Bool {
-  every byte in text { ' ' <= byte <= '~' }
-}
-
-pub type Reason =
-  | already_translated
-  | routing_number_without_indicator
-  | found_not_ported
-  | not_national(Flaw)
-  | block_closed
-  | moving
-  | served_here
-  | left_to_later_switch
-  | responsible_for_query
-  | arrived_unqueried
-  | unchecked
-  | arrived
-  | not_in_service
-  | misrouted
-
-Reason is Shown {
-  fn text(self) -> Text {
-    match self {
-      :already_translated => "the call is already translated"
-      :routing_number_without_indicator => "a routing number came without the indicator"
-      :found_not_ported => "a query found that the number isn't ported"
-      :not_national(:not_digits) => "the number isn't all digits"
-      :not_national(:too_short) => "the number is shorter than a national number"
-      :not_national(:too_long) => "the number is longer than a national number"
-      :block_closed => "the block is closed to porting"
-      :moving => "the number is marked as moving between carriers"
-      :served_here => "this switch serves the number"
-      :left_to_later_switch => "a later switch is responsible for the query"
-      :responsible_for_query => "this switch is responsible for the query"
-      :arrived_unqueried => "the call reached its last switch without a query"
-      :unchecked => "the call was routed to this switch, and the number couldn't be looked up"
-      :arrived => "the call has reached the switch that serves the number"
-      :not_in_service => "the number belongs to this switch but isn't in service"
-      :misrouted => "the call was routed to this switch, which doesn't serve the number"
-    }
-  }
-}
-
-pub data Decision { action: Action, reason: Reason }
-
-Decision is Shown {
-  fn text(self) -> Text { "{@action}, because {@reason}" }
-}
+part printing
 
 // Decides what this switch should do with a call. It calls look_up at most once, with the dialed
 // number, and only if that's a full national number, and the call is home or nobody has queried it.
@@ -185,7 +24,7 @@ pub fn decide<E>(
   look_up: readonly fn(Str) -> Listing fails E,
   own_numbers: OwnNumbers = no_own_numbers,
 ) -> Decision fails E {
-  // The rules that depend on the lookup's answer are in proved.stet.
+  // The rules that depend on the lookup's answer are in proved/decision.stet.
 
   // A call that carries a routing number goes there, unless it's there already. Either way, it's
   // never queried again.
@@ -281,3 +120,107 @@ fn decide_at_home<E>(
 }
 
 fn as_dialed(reason: Reason) -> Decision { Decision { action: :route_as_dialed, reason } }
+
+pub type Plan = numbering.Plan
+pub type Flaw = numbering.Flaw
+
+// Three digits each for the area code and the exchange, and four for the line.
+pub const north_america: Plan = Plan { shortest: 10, longest: 10 }
+
+claim every dialed: Text {
+  north_america.is_national(dialed) == (dialed.size == 10 and numbering.is_all_digits(dialed))
+}
+
+// A call setup, as it reaches this switch.
+pub data Call {
+  // The national number, without a trunk prefix or a country code. Anything else, such as 911, may
+  // be passed too, and isn't queried.
+  dialed: Text,
+  // Its format differs between networks, so it isn't checked. One that's empty or only spaces
+  // counts as none.
+  routing_number: Text? = none,
+  // The indicator that an earlier switch has queried the registry.
+  is_translated: Bool = false,
+}
+
+// Whether a routing number is empty or only spaces, so that a call sent there would be lost.
+internal spec fn leads_nowhere(routing_number: Str) -> Bool {
+  every byte in routing_number.bytes { byte == ' ' }
+}
+
+// Attaches the registry's answer, which is none if the number isn't ported. Pass the call on like
+// this, so that no later switch pays for the same answer. It replaces any routing number that the
+// call had. Don't call it if the query got no answer, or no later switch will ask.
+pub fn Call.record_answer(edit self, take routing_number: Text?) {
+  claim @is_translated and @routing_number == old routing_number and @dialed == old @dialed
+
+  @routing_number = routing_number
+  @is_translated = true
+}
+
+// The routing numbers that lead to this switch. Make it once, and use it for every call.
+pub type OwnNumbers { unpadded: Set<Text> }
+
+// Spaces at either end of a number don't count, and one that's empty or only spaces matches
+// nothing.
+pub fn OwnNumbers.of(routing_numbers: [Text]) -> OwnNumbers {
+  OwnNumbers { unpadded: Set.of(routing_numbers.map(number => Text(number.trim_chars(" ")))) }
+}
+
+const no_own_numbers: OwnNumbers = OwnNumbers.of([])
+
+// Whether the call's routing number is one of this switch's own, apart from spaces at either end.
+pub fn Call.is_home(self, own_numbers: OwnNumbers) -> Bool {
+  if own_numbers.unpadded.is_empty() { return false }
+
+  padded = @routing_number else return false
+  number = padded.trim_chars(" ")
+  not number.is_empty() and own_numbers.unpadded.has(number)
+}
+
+// Where this switch is in the call path. The next-to-last network is responsible for the query. So
+// an originating switch is `next_to_last` if it hands the call straight to the network that holds
+// the block, and `upstream` if it hands it to a long-distance carrier.
+pub type Place = upstream | next_to_last | terminating
+
+// What the switch's own tables say about a number.
+pub data Listing {
+  // The number's exchange block is open to porting.
+  is_block_open: Bool,
+  // This switch serves the number itself. That's false of a number that has been ported away, even
+  // if the switch still holds its block.
+  is_served_here: Bool,
+  // The number belongs to this switch but isn't in service, as before a new line is connected. This
+  // matters only to a call that's home.
+  is_reserved_here: Bool = false,
+  // The number's customer is changing carriers, so `is_served_here` may be out of date. This has no
+  // effect in a closed block, or on a call that's home.
+  is_moving: Bool = false,
+}
+
+pub type Action =
+  | query(Text)
+  | route_as_dialed
+  | route_to(Text)
+  // Ring that line here.
+  | deliver(Text)
+  // End the call, and don't pass it on.
+  | release
+
+pub type Reason =
+  | already_translated
+  | routing_number_without_indicator
+  | found_not_ported
+  | not_national(Flaw)
+  | block_closed
+  | moving
+  | served_here
+  | left_to_later_switch
+  | responsible_for_query
+  | arrived_unqueried
+  | unchecked
+  | arrived
+  | not_in_service
+  | misrouted
+
+pub data Decision { action: Action, reason: Reason }
