@@ -24,45 +24,25 @@ pub fn decide<E>(
   look_up: readonly fn(Str) -> Listing fails E,
   own_numbers: OwnNumbers = no_own_numbers,
 ) -> Decision fails E {
-  // The rules that depend on the lookup's answer are in proved/decision.stet.
+  // These claims say what may be queried. The other rules are in proved/decision.stet.
 
-  // A call that carries a routing number goes there, unless it's there already. Either way, it's
-  // never queried again.
-  claim if call.routing_number is some(number) and not leads_nowhere(number) {
-    succeeds
-      and if call.is_home(own_numbers) {
-        result.action is :deliver(_) | :release | :route_as_dialed
-      } else {
-        result.action == :route_to(number)
-      }
+  // A call that carries the indicator or a routing number is never queried again.
+  claim if call.is_translated
+      or (call.routing_number is some(number) and not leads_nowhere(number)) {
+    succeeds and result.action is not :query(_)
   }
-
-  // Nor is one whose query found no routing number.
-  claim if call.is_translated { succeeds and result.action is not :query(_) }
 
   // The registry gets exactly what was dialed, and that's a full national number.
   claim if succeeds and result.action is :query(number) {
     number == call.dialed and plan.is_national(number)
   }
 
-  // No call is sent to a number that's empty or only spaces, or to one that it didn't carry.
-  claim if succeeds and result.action is :route_to(number) {
-    not leads_nowhere(number) and call.routing_number == number
-  }
-
-  // The call ends here just when it's home, and is for a full national number.
-  claim if succeeds {
-    (result.action is :deliver(_) | :release)
-      == (call.is_home(own_numbers) and plan.is_national(call.dialed))
-  }
-
-  // A call such as 911 is never held up by the lookup, or by a query.
-  claim if not plan.is_national(call.dialed) { succeeds and result.action is not :query(_) }
-
-  // Nor is it said to have been looked up or queried. It follows a routing number, or else the
-  // reason is what's wrong with it.
-  claim if succeeds and not plan.is_national(call.dialed) {
-    result.action is :route_to(_) or result.reason is :not_national(_)
+  // Anything else, such as 911, is never held up. It follows a routing number, or else it's routed
+  // as dialed, and the reason is what's wrong with it.
+  claim if not plan.is_national(call.dialed) {
+    succeeds
+      and (result.action is :route_to(_)
+        or (result.action is :route_as_dialed and result.reason is :not_national(_)))
   }
 
   if call.is_home(own_numbers) { return decide_at_home(call.dialed, plan, look_up) }

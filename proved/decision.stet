@@ -1,4 +1,5 @@
-// Proves the rules about one decision, whatever the lookup says.
+// Proves the rules about one decision, whatever the lookup says. `decide` itself claims only what
+// may be queried.
 
 import ../portability { Call, Decision, Listing, OwnNumbers, Place, Plan, leads_nowhere }
 import ./own_numbers { home_means_named, is_named, unpadded }
@@ -50,10 +51,28 @@ pub fn decide_by_tables(call: Call, place: Place, plan: Plan, named: [Text]) -> 
     every Tables.look_up(_) returned listing { not listing.is_moving or not listing.is_block_open }
   }
 
+  // A call that carries a routing number goes there, unless it's there already.
+  claim if call.routing_number is some(number) and not leads_nowhere(number) {
+    succeeds
+      and if is_home {
+        result.action is :deliver(_) | :release | :route_as_dialed
+      } else {
+        result.action == :route_to(number)
+      }
+  }
+
+  // No call is sent to a number that's empty or only spaces, or to one that it didn't carry.
+  claim if succeeds and result.action is :route_to(number) {
+    not leads_nowhere(number) and call.routing_number == number
+  }
+
   // A switch never sends a call to itself, however either number is padded.
   claim if succeeds and result.action is :route_to(number) {
     every own in named { unpadded(own.bytes) != unpadded(number.bytes) }
   }
+
+  // The call ends here just when it's home, and is for a full national number.
+  claim if succeeds { (result.action is :deliver(_) | :release) == ends_here }
 
   // No call is dropped on a guess, or by a switch that it's only passing through.
   claim if succeeds and result.action is :release {
