@@ -45,9 +45,9 @@ pub fn decide<E>(
         or (result.action is :route_as_dialed and result.reason is :not_national(_)))
   }
 
-  if call.is_home(own_numbers) { return decide_at_home(call.dialed, plan, look_up) }
+  if call.routing_number is some(number) and not is_only_spaces(number) {
+    if call.is_home(own_numbers) { return decide_at_home(call.dialed, plan, look_up) }
 
-  if call.routing_number is some(number) and number.bytes.any(byte => byte != ' ') {
     return Decision {
       action: :route_to(number),
       reason: if call.is_translated {
@@ -123,7 +123,11 @@ pub data Call {
   is_translated: Bool = false,
 }
 
-// Whether a routing number is empty or only spaces, so that a call sent there would be lost.
+// An empty routing number counts too. `Str.is_blank` won't do, since a tab isn't a space here.
+fn is_only_spaces(routing_number: Str) -> Bool { routing_number.bytes.all(byte => byte == ' ') }
+
+// Whether a routing number is empty or only spaces, so that a call sent there would be lost. The
+// claims use this and not `is_only_spaces`, so that one slip can't change both them and the code.
 internal spec fn leads_nowhere(routing_number: Str) -> Bool {
   every byte in routing_number.bytes { byte == ' ' }
 }
@@ -151,11 +155,12 @@ const no_own_numbers: OwnNumbers = OwnNumbers.of([])
 
 // Whether the call's routing number is one of this switch's own, apart from spaces at either end.
 pub fn Call.is_home(self, own_numbers: OwnNumbers) -> Bool {
+  // This is only for speed. A switch that names no numbers needn't trim or look up the call's.
   if own_numbers.unpadded.is_empty() { return false }
 
   padded = @routing_number else return false
   number = padded.trim_chars(" ")
-  not number.is_empty() and own_numbers.unpadded.has(number)
+  not is_only_spaces(number) and own_numbers.unpadded.has(number)
 }
 
 // Where this switch is in the call path. The next-to-last network is responsible for the query. So
