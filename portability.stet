@@ -12,8 +12,8 @@ import ./numbering
 part printing
 
 // Decides what this switch should do with a call. It calls look_up at most once, with the dialed
-// number, and only if that's a full national number, and the call is home or nobody has queried it.
-// It fails only if look_up does, and never for a call that's home.
+// number, and only if that's a full national number, and the call either is home (see `is_home`) or
+// has no routing number and no indicator. It fails only if look_up does, and never for a home call.
 //
 // If a home call is routed as dialed, call `record_answer(none)` before you pass it on, or the next
 // switch will send it back.
@@ -119,7 +119,8 @@ pub data Call {
   // Its format differs between networks, so it isn't checked. One that's empty or only spaces
   // counts as none.
   routing_number: Text? = none,
-  // The indicator that an earlier switch has queried the registry.
+  // The indicator, which tells every switch not to query. It usually means that one already has,
+  // but a home call that's routed as dialed, such as 911, gets it without a query.
   is_translated: Bool = false,
 }
 
@@ -135,6 +136,8 @@ internal spec fn leads_nowhere(routing_number: Str) -> Bool {
 // Attaches the registry's answer, which is none if the number isn't ported. Pass the call on like
 // this, so that no later switch pays for the same answer. It replaces any routing number that the
 // call had. Don't call it if the query got no answer, or no later switch will ask.
+//
+// With none, it also takes the routing number off a home call that's routed as dialed.
 pub fn Call.record_answer(edit self, take routing_number: Text?) {
   claim @is_translated and @routing_number == old routing_number and @dialed == old @dialed
 
@@ -184,28 +187,53 @@ pub data Listing {
 }
 
 pub type Action =
+  // Ask the registry about that number, record its answer on the call, and decide again.
   | query(Text)
+  // Route by the dialed number. The reason says whether that rings a line here.
   | route_as_dialed
+  // Send the call to the switch that owns that routing number.
   | route_to(Text)
   // Ring that line here.
   | deliver(Text)
   // End the call, and don't pass it on.
   | release
 
+// Why the switch is told to do as it is. Each comment begins with the action that the reason comes
+// with.
 pub type Reason =
+  // `route_to`. The call carries the indicator, and a routing number that isn't this switch's.
   | already_translated
+  // `route_to`. The routing number is followed, though whoever attached it didn't set the
+  // indicator.
   | routing_number_without_indicator
+  // `route_as_dialed`. The call carries just the indicator, which is taken to mean that a query
+  // found no routing number. It's for the block's holder, even if this switch still has the line.
   | found_not_ported
+  // `route_as_dialed`. What was dialed isn't a full national number, so the switch goes by its
+  // usual rules, as for 911. If the call is home, it must lose its routing number before it's
+  // passed on.
   | not_national(Flaw)
+  // `route_as_dialed`. No number in the block can be ported, so the call is for the block's holder.
   | block_closed
+  // `query`. The customer is changing carriers, and only the registry knows which line is live.
   | moving
+  // `route_as_dialed`. This switch serves the number, and rings its own line.
   | served_here
+  // `route_as_dialed`. This switch is upstream, and passes the call on for a later one to query.
   | left_to_later_switch
+  // `query`. This switch is the next-to-last, whose job that is.
   | responsible_for_query
+  // `query`. This is the terminating switch, and no earlier one got an answer. The call isn't home.
   | arrived_unqueried
+  // `deliver`. The call is home but the lookup failed, so this switch may not have the line.
   | unchecked
+  // `deliver`. The call is home, and the lookup says that this switch serves the number.
   | arrived
+  // `release`. The call is home, and the number is reserved here but isn't in service. The registry
+  // needs no correcting.
   | not_in_service
+  // `release`. The call is home, but the number is neither served nor reserved here. The registry
+  // needs correcting, unless the number is moving and this switch's tables are behind.
   | misrouted
 
 pub data Decision { action: Action, reason: Reason }

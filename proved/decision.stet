@@ -138,6 +138,7 @@ pub fn decide_by_tables(call: Call, place: Place, plan: Plan, named: [Text]) -> 
   portability.decide(call, place, plan, number => Tables.look_up(number), OwnNumbers.of(named))
 }
 
+// Whether the call carries nothing that would stop a query.
 pub spec fn is_unqueried(call: Call) -> Bool {
   not call.is_translated and is_absent(call.routing_number)
 }
