@@ -14,6 +14,8 @@ check_lookup() {
   cat > "$program" <<END
 import io
 import portability { Call, Listing, north_america }
+import tasks
+import web
 
 port Blocks {
   is_open(block: Str) readonly -> Bool
@@ -28,6 +30,7 @@ BlockTable is Blocks {
 }
 
 fn main() {
+  server = web.Client { site: web.site("https://tables.example") }
   var own_lines = Set<Text>(), setup = Call { dialed: "" }
   own_lines.add("2125550188")
   setup.dialed = "2125550123"
@@ -76,3 +79,5 @@ expect_refused capture-edited 'own_lines.add(number)'
 expect_refused capture-edited 'setup.record_answer(none)'
 expect_refused effect-not-allowed 'Blocks.close("212555")'
 expect_refused effect-not-allowed 'io.save("blocks.txt", "")'
+expect_refused effect-not-allowed '_ = server.get("/blocks")'
+expect_refused effect-not-allowed '_ = tasks.isolated(() => number.size)'
